@@ -1,0 +1,64 @@
+// These tests run the real main on a simulated machine.
+import server/scenarios { CommandResult, read_file, run_command, write_file }
+
+fn with_shade(scene: fn()) { scenarios.run(main, autostart: false, scene) }
+
+// Runs commands that have to succeed.
+fn given(commands: [Str]) {
+  for command in commands { expect run_command(command).exit_code == 0 }
+}
+
+fn expect_output(command: Str, lines: Str) {
+  expect run_command(command) == CommandResult { stdout: "{lines}\n" }
+}
+
+fn expect_refusal(command: Str, message: Str) {
+  before = read_file("shade.json")
+  expect run_command(command) == CommandResult { exit_code: 1, stderr: "shade: {message}\n" }
+  expect read_file("shade.json") == before
+}
+
+test "rolls are entered, listed and removed" with scenarios {
+  with_shade(() => {
+    expect_output("add-roll r2 52.1 -3.25 14 60.5 --fabric twill", "Added roll R2, 60.50 m.")
+    given(["add-roll R1 50 0 0 40", "add-roll R3 50 0 0 10"])
+    expect_output("remove-roll r3", "Removed roll R3.")
+    expect_output(
+      "rolls",
+      """
+        Roll  Fabric     L*     a*     b*  Meters
+        R1    -       50.00   0.00   0.00   40.00
+        R2    TWILL   52.10  -3.25  14.00   60.50
+        Free: 2 rolls, 100.50 m
+        """,
+    )
+    expect_refusal("add-roll r1 50 0 0 40", "roll R1 has been entered already")
+    expect_refusal("remove-roll R3", "there's no roll R3")
+  })
+}
+
+test "a measurement that can't be right is rejected" with scenarios {
+  with_shade(() => {
+    numbers = each("101 0 0 5", "-1 0 0 5", "50 201 0 5", "50 0 x 5", "50 0 0 0", "50 0 0 1.234")
+    expect run_command("add-roll R1 {numbers}").exit_code == 2
+    expect read_file("shade.json") is none
+  })
+}
+
+test "a damaged file is reported and left alone" with scenarios {
+  with_shade(() => {
+    contents = each("", `{}`, `{"rolls":{"R1":`)
+    write_file("shade.json", contents)
+    result = run_command(each("rolls", "add-roll R2 50 0 0 5"))
+    expect result.exit_code == 2 and result.stderr.starts_with("shade: the data file is damaged")
+    expect read_file("shade.json") == contents
+  })
+}
+
+test "--data names another file, and a report needs one" with scenarios {
+  with_shade(() => {
+    given(["--data other.json add-roll R1 50 0 0 5", "rolls --data other.json"])
+    expect run_command("rolls")
+      == CommandResult { exit_code: 2, stderr: "shade: \"shade.json\": no such file or folder\n" }
+  })
+}

@@ -1,0 +1,42 @@
+// The words that people type to say which roll, order, fabric, customer or shade they mean.
+import unicode
+
+// Identifies a roll, an order or a fabric. It's kept in capitals, so that one roll can't be entered
+// as both r7 and R7, and then promised twice.
+pub type Code = distinct Text
+
+pub Code is Shown {
+  fn text(self) -> Text { Text(self) }
+}
+
+pub Code is FromText {
+  misfit = "can't be blank or have control characters"
+
+  fn read(text: Str) -> Code? {
+    if not is_printable(text) { return none }
+    Code(unicode.upper(unicode.name_key(text)))
+  }
+}
+
+fn is_printable(text: Str) -> Bool {
+  text.chars.any(char => not char.is_space())
+    and text.chars.all(char => not char.is_unsafe_to_print())
+}
+
+test "a code has one spelling" {
+  expect Code.read(" r7 ") == Code("R7")
+  expect Code.read("ko\u{308}per") == Code.read("KÖPER")
+  expect Code.read(" ") is none
+  expect Code.read("R\n7") is none
+}
+
+test "a code that was saved reads back the same" (typed: Text) {
+  if Code.read(typed) is some(code) { expect Code.read("{code}") == code }
+}
+
+test "a code reads back the same whichever letter is in it" {
+  for point in 0..0x20000 {
+    char = Char.of(u32(point)) else continue
+    if Code.read("r{char}") is some(code) { expect Code.read("{code}") == code }
+  }
+}

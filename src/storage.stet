@@ -1,0 +1,27 @@
+// Keeps the mill's records in one JSON file.
+import io
+import json
+import ./mill { Mill }
+
+pub data Damaged { reason: Text }
+
+fn decode(saved: [u8]) -> Mill {
+  json.decode_saved<Mill>(saved) catch e { fail Damaged { reason: "{e}" } }
+}
+
+// A missing file is a failure, since an empty report from the wrong folder would look like good
+// news.
+pub fn load(file: Path) -> Mill { decode(io.read(file)) }
+
+// Saves all of a change, or none of it if it fails, and returns the records as they were saved.
+// Other runs wait their turn, so two of them never see the same roll as free.
+pub fn change<E>(file: Path, apply: readonly fn(edit Mill) fails E) -> Mill {
+  var mill = Mill.new()
+  io.update(file, contents => {
+    mill = if contents is some(saved) { decode(saved) } else { Mill.new() }
+    apply(edit mill)
+    json.encode(mill).into_bytes()
+  })
+
+  mill
+}
