@@ -2,8 +2,9 @@
 import cli
 import io
 import system
-import ./color { Axis, Color, Lightness }
-import ./names { Code }
+import ./account { Approval }
+import ./color { Axis, Color, Lightness, Tolerance }
+import ./names { Code, Name }
 import ./refusal { Refusal }
 import ./reports
 import ./rolls { Length, Roll }
@@ -19,15 +20,32 @@ data Options {
 type Command =
   // enter a new roll
   | add_roll(roll: Code, l: Lightness, a: Axis, b: Axis, meters: Length, RollOptions)
-  | remove_roll(roll: Code)  // take a free roll out of stock
-  | rolls                    // list the free rolls
+  // take a free roll out of stock
+  | remove_roll(roll: Code)
+  // enter the sample that a customer approved
+  | approve(customer: Name, shade: Name, l: Lightness, a: Axis, b: Axis, ApproveOptions)
+  // enter an order for an approved shade
+  | order(order: Code, customer: Name, shade: Name, meters: Length)
+  // cancel an order
+  | cancel(order: Code)
+  // list the free rolls
+  | rolls
+  // list the open orders
+  | orders
 
 data RollOptions {
   fabric: Code?,  // the kind of cloth, if the mill weaves several
 }
 
+data ApproveOptions {
+  tolerance: Tolerance,  // the largest color difference (ΔE*ab) that the customer accepts
+  fabric: Code?,         // the kind of cloth, as entered with the rolls
+  correct: Bool,         // replace a mistyped sample that hasn't been ordered yet
+}
+
 Options is cli.Cli { data as "--data FILE", command as "COMMAND" }
 RollOptions is cli.Cli { fabric as "--fabric NAME" }
+ApproveOptions is cli.Cli { tolerance as "--tolerance DELTA", fabric as "--fabric NAME" }
 
 table Exit | code: u8 {
   done     | 0
@@ -49,7 +67,32 @@ fn run(file: Path, command: Command) -> Outcome {
       _ = storage.change(file, (edit mill) => mill.remove_roll(code))
       Outcome { output: "Removed roll {code}.\n" }
     }
+    :approve(customer, shade, l, a, b, options) => {
+      sample = Color { l, a, b }
+      approval = Approval {
+        customer,
+        shade,
+        fabric: options.fabric,
+        sample,
+        tolerance: options.tolerance,
+      }
+
+      _ = storage.change(file, (edit mill) => {
+        if options.correct { mill.correct_approval(approval) } else { mill.approve(approval) }
+      })
+
+      Outcome { output: "{customer} approved {shade}: {sample}, within {options.tolerance}.\n" }
+    }
+    :order(order, customer, shade, length) => {
+      _ = storage.change(file, (edit mill) => mill.add_order(order, customer, shade, length))
+      Outcome { output: "Added order {order}, {length} m.\n" }
+    }
+    :cancel(order) => {
+      _ = storage.change(file, (edit mill) => mill.cancel(order))
+      Outcome { output: "Canceled order {order}.\n" }
+    }
     :rolls => Outcome { output: reports.free_rolls(storage.load(file)) }
+    :orders => Outcome { output: reports.open_orders(storage.load(file)) }
   }
 }
 

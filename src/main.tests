@@ -62,3 +62,39 @@ test "--data names another file, and a report needs one" with scenarios {
       == CommandResult { exit_code: 2, stderr: "shade: \"shade.json\": no such file or folder\n" }
   })
 }
+
+const approve_navy = "approve Acme navy 50 0 0 --tolerance 1"
+
+test "orders are entered, listed and canceled" with scenarios {
+  with_shade(() => {
+    expect_output(approve_navy, "Acme approved navy: L* 50.00, a* 0.00, b* 0.00, within 1.00.")
+    expect_output("orders", "There are no open orders.")
+    expect_output("order a1 ACME Navy 120", "Added order A1, 120.00 m.")
+    given(["order A2 Acme navy 5", "order A3 Acme navy 7.5"])
+    expect_output("cancel A1", "Canceled order A1.")
+    expect_output(
+      "orders",
+      """
+        Order  Customer  Shade  Ordered
+        A2     Acme      navy      5.00
+        A3     Acme      navy      7.50
+        """,
+    )
+    expect_refusal("order a2 Acme navy 5", "order A2 has been entered already")
+    expect_refusal("order A4 Acme red 5", "Acme hasn't approved a sample of red")
+    expect_refusal("cancel A1", "there's no order A1")
+  })
+}
+
+test "a sample can be corrected only on purpose, and before it's ordered" with scenarios {
+  with_shade(() => {
+    wider = "approve acme navy 50 0 0 --tolerance 2"
+    given([approve_navy])
+    expect_refusal(wider, "acme has approved navy already. To mend a mistake, add --correct")
+    given(["{wider} --correct", "order A1 Acme navy 5"])
+    expect_refusal(
+      "{approve_navy} --correct",
+      "a sample and its tolerance can't change once the shade has been ordered",
+    )
+  })
+}

@@ -18,6 +18,13 @@ pub Code is FromText {
   }
 }
 
+// Names a customer or a shade. It's kept as it was typed, so compare two with `is_same_name`.
+pub type Name = Text where is_printable(it), "can't be blank or have control characters"
+
+pub fn is_same_name(first: Name, second: Name) -> Bool {
+  unicode.name_key(first) == unicode.name_key(second)
+}
+
 fn is_printable(text: Str) -> Bool {
   text.chars.any(char => not char.is_space())
     and text.chars.all(char => not char.is_unsafe_to_print())

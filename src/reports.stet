@@ -27,3 +27,15 @@ pub fn free_rolls(mill: Mill) -> Text {
   unicode.format_table(rows, [:left, :left, :right, :right, :right, :right])
     + "Free: {free.size.with_noun("roll", "rolls")}, {total_length(free)} m\n"
 }
+
+pub fn open_orders(mill: Mill) -> Text {
+  var rows: List<List<Text>> = [["Order", "Customer", "Shade", "Ordered"]]
+  for account in mill.accounts {
+    for code, order in account.orders {
+      rows.push(["{code}", account.approval.customer, account.approval.shade, "{order.length}"])
+    }
+  }
+
+  if rows.size == 1 { return "There are no open orders.\n" }
+  unicode.format_table(rows, [:left, :left, :left, :right])
+}
