@@ -1,9 +1,13 @@
-// One customer's dealings in one shade: the sample that they approved, and what they've ordered.
+// One customer's dealings in one shade: the sample that they approved, what they've ordered, and
+// the rolls that they've been promised and sent.
 import json { Json }
-import ./color { Color, Tolerance }
+import time
+import ./color { Color, Tolerance, is_within }
+import ./grouping { Target }
 import ./names { Code, Name, is_same_name }
+import ./picking
 import ./refusal { Refusal }
-import ./rolls { Length }
+import ./rolls { Length, Meters, Roll, Rolls, total_length }
 
 pub data Approval {
   customer: Name,
@@ -17,16 +21,90 @@ pub fn Approval.is_for(self, customer: Name, shade: Name) -> Bool {
   is_same_name(@customer, customer) and is_same_name(@shade, shade)
 }
 
-pub data Order { length: Length }
+pub data Order { length: Length, is_canceled: Bool = false }
+
+// Until it has shipped, a delivery is called a pick.
+pub data Delivery { order: Code, rolls: Rolls, shipped: time.Date? }
 
 pub type Account {
   pub readonly approval: Approval,
-  pub readonly orders: Map<Code, Order>,  // oldest first
+  pub readonly orders: Map<Code, Order>,    // oldest first
+  pub readonly deliveries: List<Delivery>,  // oldest first
 }
+  // Every roll is the right cloth, and is within tolerance of the approved sample.
+  claim every delivery in @deliveries {
+    every _, roll in delivery.rolls {
+      roll.fabric == @approval.fabric
+        and is_within(roll.color, @approval.sample, @approval.tolerance)
+    }
+  }
+  // Every roll is within tolerance of every roll in the delivery before it.
+  claim every at in 1..@deliveries.size {
+    every _, roll in @deliveries[at].rolls {
+      every _, earlier in @deliveries[at - 1].rolls {
+        is_within(roll.color, earlier.color, @approval.tolerance)
+      }
+    }
+  }
+  // That is the one that the customer last received: it has rolls, and it has shipped.
+  claim every delivery in @deliveries {
+    not delivery.rolls.is_empty() and @orders.has(delivery.order)
+  }
+  claim every at in 1..@deliveries.size { @deliveries[at - 1].shipped is not none }
 
 pub Account is Json
 
-pub fn Account.new(approval: Approval) -> Account { Account { approval, orders: Map() } }
+pub fn Account.new(approval: Approval) -> Account {
+  Account { approval, orders: Map(), deliveries: [] }
+}
+
+// Returns the rolls that are promised and haven't shipped, if there are any.
+pub fn Account.pick(self) -> read Delivery? {
+  last = try @deliveries.last()
+  if last.shipped is none { last } else { none }
+}
+
+pub fn Account.picked_length(self, order: Code) -> Meters {
+  if @pick() is some(pick) and pick.order == order { total_length(pick.rolls) } else { 0 }
+}
+
+pub fn Account.shipped_length(self, order: Code) -> Meters {
+  @deliveries.sum(delivery => if delivery.order == order and delivery.shipped is not none {
+    total_length(delivery.rolls)
+  } else {
+    Meters(0)
+  })
+}
+
+// What's still to be shipped. An order is open while this is above 0.
+pub fn Account.outstanding(self, order: Code) -> Meters {
+  require @orders.has(order)
+
+  if @orders[order].is_canceled { return 0 }
+  max(@orders[order].length - @shipped_length(order), 0)
+}
+
+// What's still to be shipped, and has no rolls promised for it.
+pub fn Account.missing(self, order: Code) -> Meters {
+  require @orders.has(order)
+
+  max(@outstanding(order) - @picked_length(order), 0)
+}
+
+// Whether the roll could be in the delivery that follows the latest one, shipped or not.
+pub fn Account.accepts(self, roll: Roll) -> Bool {
+  if roll.fabric != @approval.fabric { return false }
+  if not is_within(roll.color, @approval.sample, @approval.tolerance) { return false }
+  previous = @deliveries.last() else return true
+  previous.rolls.all((_, earlier) => is_within(roll.color, earlier.color, @approval.tolerance))
+}
+
+pub fn Delivery.colors(self) -> List<Color> { @rolls.map((_, roll) => roll.color) }
+
+fn Account.target(self) -> Target {
+  previous = if @deliveries.last() is some(latest) { latest.colors() } else { [] }
+  Target { sample: @approval.sample, previous, tolerance: @approval.tolerance }
+}
 
 // Mends a typing mistake. Once anything depends on the approval, a new one would let the color
 // drift.
@@ -37,4 +115,39 @@ pub fn Account.correct(edit self, approval: Approval) {
 
 pub fn Account.add_order(edit self, code: Code, length: Length) { @orders[code] = Order { length } }
 
-pub fn Account.cancel(edit self, code: Code) { @orders.retain((other, _) => other != code) }
+// Chooses rolls for the order from those that are free, and returns them. If none match, there's no
+// pick.
+pub fn Account.add_pick(edit self, order: Code, free: Rolls) -> Rolls {
+  require @orders.has(order), @pick() is none
+
+  matching = free.filter((_, roll) => @accepts(roll))
+  chosen = picking.choose(matching, @target(), @outstanding(order))
+  if not chosen.is_empty() {
+    @deliveries.push(Delivery { order, rolls: chosen, shipped: none })
+  }
+
+  chosen
+}
+
+pub fn Account.drop_pick(edit self) {
+  require @pick() is not none
+
+  @deliveries.truncate(@deliveries.size - 1)
+}
+
+pub fn Account.ship(edit self, date: time.Date) {
+  require @pick() is not none
+
+  @deliveries[@deliveries.size - 1].shipped = date
+}
+
+// An order that never had a delivery is forgotten, so that a mistyped one can be entered again.
+pub fn Account.cancel(edit self, order: Code) {
+  require @orders.has(order)
+
+  if @deliveries.any(delivery => delivery.order == order) {
+    @orders[order].is_canceled = true
+  } else {
+    @orders.retain((other, _) => other != order)
+  }
+}

@@ -1,15 +1,39 @@
 // Everything that the mill has on record, and the changes that can be made to it.
 import json { Json }
+import time
 import ./account { Account, Approval }
 import ./names { Code, Name }
 import ./refusal { Refusal }
 import ./rolls { Length, Roll, Rolls }
 
-pub type Mill { pub readonly rolls: Rolls, pub readonly accounts: List<Account> }
+// The delivery that has a roll, by its position in `accounts` and in that account's `deliveries`.
+pub data Holder { account: Size, delivery: Size }
+
+pub type Mill {
+  pub readonly rolls: Rolls,                // free, promised and shipped
+  pub readonly holders: Map<Code, Holder>,  // a roll that isn't here is free
+  pub readonly accounts: List<Account>,
+}
+  // Every roll in a delivery is one that was entered, and that delivery is its only holder.
+  claim every at, account in @accounts {
+    every number, delivery in account.deliveries {
+      every code, roll in delivery.rolls {
+        @rolls.get(code) == roll and @holders.get(code) == Holder { account: at, delivery: number }
+      }
+    }
+  }
+  // No roll is held back for a delivery that doesn't have it.
+  claim every code, holder in @holders {
+    holder.account < @accounts.size
+      and holder.delivery < @accounts[holder.account].deliveries.size
+      and @accounts[holder.account].deliveries[holder.delivery].rolls.has(code)
+  }
 
 pub Mill is Json { is_saved = true }
 
-pub fn Mill.new() -> Mill { Mill { rolls: Map(), accounts: [] } }
+pub fn Mill.new() -> Mill { Mill { rolls: Map(), holders: Map(), accounts: [] } }
+
+pub fn Mill.free_rolls(self) -> Rolls { @rolls.filter((code, _) => not @holders.has(code)) }
 
 pub fn Mill.add_roll(edit self, code: Code, roll: Roll) {
   if @rolls.has(code) { fail Refusal.roll_exists(code) }
@@ -18,6 +42,10 @@ pub fn Mill.add_roll(edit self, code: Code, roll: Roll) {
 
 pub fn Mill.remove_roll(edit self, code: Code) {
   if not @rolls.has(code) { fail Refusal.no_such_roll(code) }
+  if @holders.get(code) is some(holder) {
+    fail Refusal.roll_is_taken(code, @accounts[holder.account].deliveries[holder.delivery].order)
+  }
+
   @rolls.swap_remove(code)
 }
 
@@ -30,6 +58,21 @@ fn Mill.find_account(self, customer: Name, shade: Name) -> Size {
 fn Mill.find_order(self, order: Code) -> Size {
   @accounts.find_where(account => account.orders.has(order)) else fail Refusal.no_such_order(order)
 }
+
+fn Mill.find_open_order(self, order: Code) -> Size {
+  at = @find_order(order)
+  if @accounts[at].outstanding(order) == 0 { fail Refusal.order_is_closed(order) }
+  at
+}
+
+// Returns the position of the account whose pick is for this order.
+fn Mill.find_pick(self, order: Code) -> Size {
+  at = @find_open_order(order)
+  if @accounts[at].pick()?.order != order { fail Refusal.nothing_picked(order) }
+  at
+}
+
+pub fn Mill.account_of(self, order: Code) -> read Account { @accounts[@find_order(order)] }
 
 pub fn Mill.approve(edit self, approval: Approval) {
   if @accounts.any(account => account.approval.is_for(approval.customer, approval.shade)) {
@@ -50,7 +93,51 @@ pub fn Mill.add_order(edit self, order: Code, customer: Name, shade: Name, lengt
   @accounts[at].add_order(order, length)
 }
 
+// Promises rolls to an order. One that's covered keeps its rolls, since its picking list may have
+// been printed. One that's short chooses afresh, since a new dye lot may cover all of it.
+pub fn Mill.pick(edit self, order: Code) {
+  at = @find_open_order(order)
+  if @accounts[at].pick() is some(pick) {
+    // Whichever order ships first is the other's previous delivery, so only one can be picked.
+    if pick.order != order { fail Refusal.another_is_picked(pick.order) }
+    if @accounts[at].missing(order) == 0 { return }
+    @drop_pick(at)
+  }
+
+  @add_pick(at, order)
+}
+
+fn Mill.add_pick(edit self, at: Size, order: Code) {
+  require at < @accounts.size, @accounts[at].orders.has(order), @accounts[at].pick() is none
+
+  free = @free_rolls()
+  holder = Holder { account: at, delivery: @accounts[at].deliveries.size }
+  chosen = @accounts[at].add_pick(order, free)
+  for code, _ in chosen { @holders[code] = holder }
+}
+
+fn Mill.drop_pick(edit self, at: Size) {
+  require at < @accounts.size, @accounts[at].pick() is not none
+
+  @accounts[at].drop_pick()
+  dropped = Holder { account: at, delivery: @accounts[at].deliveries.size }
+  @holders.retain((_, holder) => holder != dropped)
+}
+
+// Frees the rolls that were picked for an order, which stays open.
+pub fn Mill.release(edit self, order: Code) { @drop_pick(@find_pick(order)) }
+
+// Confirms that an order's pick has left. After a partial shipment, the rest of the order stays
+// open.
+pub fn Mill.ship(edit self, order: Code, date: time.Date, may_be_partial: Bool) {
+  at = @find_pick(order)
+  missing = @accounts[at].missing(order)
+  if missing > 0 and not may_be_partial { fail Refusal.order_is_short(order, missing) }
+  @accounts[at].ship(date)
+}
+
 pub fn Mill.cancel(edit self, order: Code) {
-  at = @find_order(order)
+  at = @find_open_order(order)
+  if @accounts[at].pick()?.order == order { @drop_pick(at) }
   @accounts[at].cancel(order)
 }

@@ -1,24 +1,37 @@
 import ./names { Code, Name }
+import ./rolls { Meters }
 
 // A request that the mill's records don't allow. Nothing is saved after one.
 pub type Refusal =
   | roll_exists(Code)
   | no_such_roll(Code)
+  | roll_is_taken(roll: Code, order: Code)
   | approval_exists(customer: Name, shade: Name)
   | no_such_approval(customer: Name, shade: Name)
   | approval_in_use
   | order_exists(Code)
   | no_such_order(Code)
+  | order_is_closed(Code)
+  | order_is_short(order: Code, missing: Meters)
+  | nothing_picked(Code)
+  | another_is_picked(Code)
 
 pub fn Refusal.message(self) -> Text {
   match self {
     :roll_exists(roll) => "roll {roll} has been entered already"
     :no_such_roll(roll) => "there's no roll {roll}"
+    :roll_is_taken(roll, order) => "roll {roll} belongs to order {order}"
     :approval_exists(customer, shade) =>
       "{customer} has approved {shade} already. To mend a mistake, add --correct"
     :no_such_approval(customer, shade) => "{customer} hasn't approved a sample of {shade}"
     :approval_in_use => "a sample and its tolerance can't change once the shade has been ordered"
     :order_exists(order) => "order {order} has been entered already"
     :no_such_order(order) => "there's no order {order}"
+    :order_is_closed(order) => "order {order} has been shipped or canceled"
+    :order_is_short(order, missing) =>
+      "order {order} is {missing} m short. To send what's picked, add --partial"
+    :nothing_picked(order) => "no rolls are picked for order {order}"
+    :another_is_picked(other) =>
+      "ship or release order {other} first, since the next delivery has to match it"
   }
 }

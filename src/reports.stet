@@ -9,7 +9,7 @@ fn fabric_cell(fabric: Code?) -> Text {
 }
 
 pub fn free_rolls(mill: Mill) -> Text {
-  free = mill.rolls
+  free = mill.free_rolls()
   var rows: List<List<Text>> = [["Roll", "Fabric", "L*", "a*", "b*", "Meters"]]
   for code in free.keys().sorted() {
     roll = free[code]
