@@ -64,6 +64,10 @@ pub fn Account.pick(self) -> read Delivery? {
   if last.shipped is none { last } else { none }
 }
 
+pub fn Account.last_shipment(self) -> read Delivery? {
+  @deliveries.last_where(delivery => delivery.shipped is not none)
+}
+
 pub fn Account.picked_length(self, order: Code) -> Meters {
   if @pick() is some(pick) and pick.order == order { total_length(pick.rolls) } else { 0 }
 }

@@ -26,7 +26,13 @@ type Command =
   | approve(customer: Name, shade: Name, l: Lightness, a: Axis, b: Axis, ApproveOptions)
   // enter an order for an approved shade
   | order(order: Code, customer: Name, shade: Name, meters: Length)
-  // cancel an order
+  // promise matching rolls to an order, and print its picking list
+  | pick(order: Code)
+  // print an order's picking list again
+  | list(order: Code)
+  // free the rolls that were picked for an order
+  | release(order: Code)
+  // cancel what's left of an order
   | cancel(order: Code)
   // list the free rolls
   | rolls
@@ -51,6 +57,7 @@ table Exit | code: u8 {
   done     | 0
   refused  | 1
   bad_file | 2
+  short    | 3
 }
 
 // What a command has to tell the user.
@@ -81,11 +88,27 @@ fn run(file: Path, command: Command) -> Outcome {
         if options.correct { mill.correct_approval(approval) } else { mill.approve(approval) }
       })
 
-      Outcome { output: "{customer} approved {shade}: {sample}, within {options.tolerance}.\n" }
+      Outcome { output: reports.approval_line(approval) }
     }
     :order(order, customer, shade, length) => {
       _ = storage.change(file, (edit mill) => mill.add_order(order, customer, shade, length))
       Outcome { output: "Added order {order}, {length} m.\n" }
+    }
+    :pick(order) => {
+      picked = storage.change(file, (edit mill) => mill.pick(order))
+      account = picked.account_of(order)
+      list = reports.picking_list(account, order)
+      missing = account.missing(order)
+      if missing == 0 { return Outcome { output: list } }
+      Outcome { output: "{list}SHORT: {missing} m of matching cloth is missing.\n", exit: :short }
+    }
+    :list(order) => {
+      mill = storage.load(file)
+      Outcome { output: reports.picking_list(mill.account_with_pick(order), order) }
+    }
+    :release(order) => {
+      _ = storage.change(file, (edit mill) => mill.release(order))
+      Outcome { output: "Released the rolls of order {order}.\n" }
     }
     :cancel(order) => {
       _ = storage.change(file, (edit mill) => mill.cancel(order))

@@ -75,9 +75,9 @@ test "orders are entered, listed and canceled" with scenarios {
     expect_output(
       "orders",
       """
-        Order  Customer  Shade  Ordered
-        A2     Acme      navy      5.00
-        A3     Acme      navy      7.50
+        Order  Customer  Shade  Ordered  Shipped  Picked  To pick
+        A2     Acme      navy      5.00     0.00    0.00     5.00
+        A3     Acme      navy      7.50     0.00    0.00     7.50
         """,
     )
     expect_refusal("order a2 Acme navy 5", "order A2 has been entered already")
@@ -96,5 +96,61 @@ test "a sample can be corrected only on purpose, and before it's ordered" with s
       "{approve_navy} --correct",
       "a sample and its tolerance can't change once the shade has been ordered",
     )
+  })
+}
+
+test "an order is picked, printed again and released" with scenarios {
+  with_shade(() => {
+    given([
+      "{approve_navy} --fabric twill",
+      "add-roll R1 50.3 0.4 0 60 --fabric Twill",
+      "add-roll R2 49.4 -0.5 0 60 --fabric twill",
+      "add-roll R3 50.3 0.3 0 45.5 --fabric twill",
+      "add-roll R4 50 0 0 200 --fabric satin",
+      "order A1 Acme navy 100",
+    ])
+    for command in ["pick A1", "list A1"] {
+      expect_output(command, """
+        Picking list for order A1
+        Acme approved navy in TWILL: L* 50.00, a* 0.00, b* 0.00, within 1.00.
+        This is the first delivery.
+
+        Roll     L*    a*    b*  Meters  From sample  From previous
+        R1    50.30  0.40  0.00   60.00         0.50              -
+        R3    50.30  0.30  0.00   45.50         0.43              -
+
+        Picked: 2 rolls, 105.50 m. The order needs 100.00 m.
+        These rolls differ from one another by up to 0.10.
+        """)
+    }
+
+    expect run_command("rolls").stdout.ends_with("Free: 2 rolls, 260.00 m\n")
+    expect_refusal("remove-roll R1", "roll R1 belongs to order A1")
+    expect_output("release A1", "Released the rolls of order A1.")
+    expect run_command("rolls").stdout.ends_with("Free: 4 rolls, 365.50 m\n")
+    expect_refusal("list A1", "no rolls are picked for order A1")
+  })
+}
+
+test "a shortage is reported exactly, and a near miss isn't used" with scenarios {
+  with_shade(() => {
+    given([approve_navy, "add-roll R1 51 0.01 0 500", "order A1 Acme navy 100"])
+    empty = run_command("pick A1")
+    expect empty.exit_code == 3
+    expect empty.stdout.ends_with("""
+      No free roll matches. The order needs 100.00 m.
+      SHORT: 100.00 m of matching cloth is missing.
+
+      """)
+
+    given(["add-roll R2 51 0 0 60.25", "add-roll R3 49.5 0 0 39.74"])
+    short = run_command("pick A1")
+    expect short.exit_code == 3
+    expect short.stdout.ends_with("""
+      Picked: 2 rolls, 99.99 m. The order needs 100.00 m.
+      CAUTION: these rolls differ from one another by up to 1.50, which is beyond the tolerance.
+      SHORT: 0.01 m of matching cloth is missing.
+
+      """)
   })
 }

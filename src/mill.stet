@@ -93,6 +93,8 @@ pub fn Mill.add_order(edit self, order: Code, customer: Name, shade: Name, lengt
   @accounts[at].add_order(order, length)
 }
 
+pub fn Mill.account_with_pick(self, order: Code) -> read Account { @accounts[@find_pick(order)] }
+
 // Promises rolls to an order. One that's covered keeps its rolls, since its picking list may have
 // been printed. One that's short chooses afresh, since a new dye lot may cover all of it.
 pub fn Mill.pick(edit self, order: Code) {

@@ -1,41 +1,116 @@
 // The text that the commands print.
 import unicode
+import ./account { Account, Approval, Delivery }
+import ./color { Reading, difference, largest_difference }
 import ./mill { Mill }
 import ./names { Code }
-import ./rolls { total_length }
+import ./rolls { Roll, Rolls, total_length }
 
 fn fabric_cell(fabric: Code?) -> Text {
   if fabric is some(code) { "{code}" } else { "-" }
+}
+
+fn difference_cell(reading: Reading?) -> Text {
+  if reading is some(value) { "{value}" } else { "-" }
+}
+
+fn measurement_cells(roll: Roll) -> List<Text> {
+  ["{roll.color.l}", "{roll.color.a}", "{roll.color.b}", "{roll.length}"]
+}
+
+fn amount(rolls: Rolls) -> Text {
+  "{rolls.size.with_noun("roll", "rolls")}, {total_length(rolls)} m"
+}
+
+// The first `name_columns` columns are aligned left, and the numbers after them right.
+fn columns(rows: [List<Text>], name_columns: Size) -> Text {
+  unicode.format_table(rows, List.filled_by(rows[0].size, at => if at < name_columns {
+    unicode.Align.left
+  } else {
+    :right
+  }))
+}
+
+pub fn approval_line(approval: Approval) -> Text {
+  fabric = if approval.fabric is some(code) { " in {code}" } else { "" }
+  "{approval.customer} approved {approval.shade}{fabric}: {approval.sample}, within {approval.tolerance}.\n"
 }
 
 pub fn free_rolls(mill: Mill) -> Text {
   free = mill.free_rolls()
   var rows: List<List<Text>> = [["Roll", "Fabric", "L*", "a*", "b*", "Meters"]]
   for code in free.keys().sorted() {
-    roll = free[code]
-    color = roll.color
-    rows.push([
-      "{code}",
-      fabric_cell(roll.fabric),
-      "{color.l}",
-      "{color.a}",
-      "{color.b}",
-      "{roll.length}",
-    ])
+    var row: List<Text> = ["{code}", fabric_cell(free[code].fabric)]
+    row.append(measurement_cells(free[code]))
+    rows.push(row)
   }
 
-  unicode.format_table(rows, [:left, :left, :right, :right, :right, :right])
-    + "Free: {free.size.with_noun("roll", "rolls")}, {total_length(free)} m\n"
+  "{columns(rows, 2)}Free: {amount(free)}\n"
 }
 
 pub fn open_orders(mill: Mill) -> Text {
-  var rows: List<List<Text>> = [["Order", "Customer", "Shade", "Ordered"]]
+  var rows: List<List<Text>> = [
+    ["Order", "Customer", "Shade", "Ordered", "Shipped", "Picked", "To pick"],
+  ]
   for account in mill.accounts {
     for code, order in account.orders {
-      rows.push(["{code}", account.approval.customer, account.approval.shade, "{order.length}"])
+      if account.outstanding(code) == 0 { continue }
+      rows.push([
+        "{code}",
+        account.approval.customer,
+        account.approval.shade,
+        "{order.length}",
+        "{account.shipped_length(code)}",
+        "{account.picked_length(code)}",
+        "{account.missing(code)}",
+      ])
     }
   }
 
-  if rows.size == 1 { return "There are no open orders.\n" }
-  unicode.format_table(rows, [:left, :left, :left, :right])
+  if rows.size == 1 { "There are no open orders.\n" } else { columns(rows, 3) }
+}
+
+// A roll's difference from the previous delivery is from the furthest roll in it.
+fn delivery_table(delivery: Delivery, approval: Approval, previous: read Delivery?) -> Text {
+  previous_colors = if previous is some(earlier) { earlier.colors() } else { [] }
+  var rows: List<List<Text>> = [
+    ["Roll", "L*", "a*", "b*", "Meters", "From sample", "From previous"],
+  ]
+  for code in delivery.rolls.keys().sorted() {
+    roll = delivery.rolls[code]
+    var row: List<Text> = ["{code}"]
+    row.append(measurement_cells(roll))
+    row.push("{difference(roll.color, approval.sample)}")
+    row.push(difference_cell(largest_difference([roll.color], previous_colors)))
+    rows.push(row)
+  }
+
+  columns(rows, 1)
+}
+
+fn spread_line(pick: Delivery, approval: Approval) -> Text {
+  if pick.rolls.size == 1 { return "" }
+  colors = pick.colors()
+  spread = largest_difference(colors, colors) else panic("a pick has rolls")
+  if spread <= approval.tolerance {
+    "These rolls differ from one another by up to {spread}.\n"
+  } else {
+    "CAUTION: these rolls differ from one another by up to {spread}, which is beyond the tolerance.\n"
+  }
+}
+
+pub fn picking_list(account: Account, order: Code) -> Text {
+  var text = "Picking list for order {order}\n{approval_line(account.approval)}"
+  previous = account.last_shipment()
+  if previous is some(delivery) and delivery.shipped is some(date) {
+    text.add("The previous delivery was on {date}, for order {delivery.order}.\n\n")
+  } else {
+    text.add("This is the first delivery.\n\n")
+  }
+
+  wanted = account.outstanding(order)
+  pick = account.pick() else return "{text}No free roll matches. The order needs {wanted} m.\n"
+  text.add(delivery_table(pick, account.approval, previous))
+  text.add("\nPicked: {amount(pick.rolls)}. The order needs {wanted} m.\n")
+  text + spread_line(pick, account.approval)
 }
