@@ -2,6 +2,8 @@
 import cli
 import io
 import system
+import time
+import zone
 import ./account { Approval }
 import ./color { Axis, Color, Lightness, Tolerance }
 import ./names { Code, Name }
@@ -30,6 +32,8 @@ type Command =
   | pick(order: Code)
   // print an order's picking list again
   | list(order: Code)
+  // confirm that the picked rolls were sent today
+  | ship(order: Code, ShipOptions)
   // free the rolls that were picked for an order
   | release(order: Code)
   // cancel what's left of an order
@@ -38,6 +42,8 @@ type Command =
   | rolls
   // list the open orders
   | orders
+  // print the shades that a customer has received
+  | history(customer: Name, shade: Name)
 
 data RollOptions {
   fabric: Code?,  // the kind of cloth, if the mill weaves several
@@ -49,19 +55,26 @@ data ApproveOptions {
   correct: Bool,         // replace a mistyped sample that hasn't been ordered yet
 }
 
+data ShipOptions {
+  partial: Bool,  // ship an order that's short, and keep the rest open
+}
+
 Options is cli.Cli { data as "--data FILE", command as "COMMAND" }
 RollOptions is cli.Cli { fabric as "--fabric NAME" }
 ApproveOptions is cli.Cli { tolerance as "--tolerance DELTA", fabric as "--fabric NAME" }
+ShipOptions is cli.Cli
 
 table Exit | code: u8 {
   done     | 0
   refused  | 1
-  bad_file | 2
+  trouble  | 2
   short    | 3
 }
 
 // What a command has to tell the user.
 data Outcome { output: Text, exit: Exit = :done }
+
+fn today() -> time.Date { zone.local(system.time_zone()).to_local(Clock.now()).date }
 
 fn run(file: Path, command: Command) -> Outcome {
   match command {
@@ -106,6 +119,11 @@ fn run(file: Path, command: Command) -> Outcome {
       mill = storage.load(file)
       Outcome { output: reports.picking_list(mill.account_with_pick(order), order) }
     }
+    :ship(order, options) => {
+      date = today()
+      shipped = storage.change(file, (edit mill) => mill.ship(order, date, options.partial))
+      Outcome { output: reports.shipment_receipt(shipped.account_of(order), order) }
+    }
     :release(order) => {
       _ = storage.change(file, (edit mill) => mill.release(order))
       Outcome { output: "Released the rolls of order {order}.\n" }
@@ -116,6 +134,10 @@ fn run(file: Path, command: Command) -> Outcome {
     }
     :rolls => Outcome { output: reports.free_rolls(storage.load(file)) }
     :orders => Outcome { output: reports.open_orders(storage.load(file)) }
+    :history(customer, shade) => {
+      mill = storage.load(file)
+      Outcome { output: reports.history(mill.account_for(customer, shade)) }
+    }
   }
 }
 
@@ -129,13 +151,14 @@ fn main() -> u8 {
   outcome = run(file, options.command) catch e {
     return match e {
       Refusal(refusal) => complain(:refused, refusal.message())
-      storage.Damaged(damaged) => complain(:bad_file, "the data file is damaged: {damaged.reason}")
-      io.Error(cause) => complain(:bad_file, "{cause}")
+      storage.Damaged(damaged) => complain(:trouble, "the data file is damaged: {damaged.reason}")
+      zone.UnknownZone(unknown) => complain(:trouble, "{unknown}")
+      io.Error(cause) => complain(:trouble, "{cause}")
     }
   }
 
   io.write_stdout(outcome.output) catch e {
-    return complain(:bad_file, "the command was carried out, but its output was lost: {e}")
+    return complain(:trouble, "the command was carried out, but its output was lost: {e}")
   }
 
   outcome.exit.code

@@ -154,3 +154,67 @@ test "a shortage is reported exactly, and a near miss isn't used" with scenarios
       """)
   })
 }
+
+test "shipments are saved, and the next pick is measured against the last" with scenarios {
+  with_shade(() => {
+    date = time.date(Clock.now())
+    given([approve_navy, "add-roll R1 50 0.6 0 60", "order A1 Acme navy 100"])
+    expect run_command("history Acme navy").stdout.ends_with("Nothing has been shipped yet.\n")
+    expect_refusal("ship A1", "no rolls are picked for order A1")
+    expect run_command("pick A1").exit_code == 3
+    expect_refusal(
+      "ship A1",
+      "order A1 has 40.00 m still to pick. To send what's picked, add --partial",
+    )
+    expect_output(
+      "ship A1 --partial",
+      "Shipped order A1 to Acme: 1 roll, 60.00 m. 40.00 m is still to be sent.",
+    )
+
+    given(["add-roll R2 50 -0.41 0 40", "add-roll R3 50 0.9 0 45"])
+    expect_output(
+      "pick A1",
+      """
+        Picking list for order A1
+        Acme approved navy: L* 50.00, a* 0.00, b* 0.00, within 1.00.
+        The previous delivery was on {date}, for order A1.
+
+        Roll     L*    a*    b*  Meters  From sample  From previous
+        R3    50.00  0.90  0.00   45.00         0.90           0.30
+
+        Picked: 1 roll, 45.00 m. The order needs 40.00 m.
+        """,
+    )
+    expect_output("ship A1", "Shipped order A1 to Acme: 1 roll, 45.00 m. The order is complete.")
+    expect_output(
+      "history acme NAVY",
+      """
+        Acme approved navy: L* 50.00, a* 0.00, b* 0.00, within 1.00.
+
+        {date}, order A1: 1 roll, 60.00 m
+        Roll     L*    a*    b*  Meters  From sample  From previous
+        R1    50.00  0.60  0.00   60.00         0.60              -
+
+        {date}, order A1: 1 roll, 45.00 m
+        Roll     L*    a*    b*  Meters  From sample  From previous
+        R3    50.00  0.90  0.00   45.00         0.90           0.30
+        """,
+    )
+    expect_output("orders", "There are no open orders.")
+    expect_refusal("add-roll R1 50 0 0 5", "roll R1 has been entered already")
+    for command in ["pick", "list", "ship", "release", "cancel"] {
+      expect_refusal("{command} A1", "order A1 has been shipped or canceled")
+    }
+  })
+}
+
+test "canceling the rest of an order keeps what was shipped" with scenarios {
+  with_shade(() => {
+    given([approve_navy, "add-roll R1 50 0 0 60", "order A1 Acme navy 100"])
+    expect run_command("pick A1").exit_code == 3
+    given(["ship A1 --partial", "cancel A1"])
+    expect_output("orders", "There are no open orders.")
+    expect run_command("history Acme navy").stdout.contains("order A1: 1 roll, 60.00 m")
+    expect run_command("{approve_navy} --correct").exit_code == 1
+  })
+}

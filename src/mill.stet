@@ -72,6 +72,10 @@ fn Mill.find_pick(self, order: Code) -> Size {
   at
 }
 
+pub fn Mill.account_for(self, customer: Name, shade: Name) -> read Account {
+  @accounts[@find_account(customer, shade)]
+}
+
 pub fn Mill.account_of(self, order: Code) -> read Account { @accounts[@find_order(order)] }
 
 pub fn Mill.approve(edit self, approval: Approval) {

@@ -29,7 +29,7 @@ pub fn Refusal.message(self) -> Text {
     :no_such_order(order) => "there's no order {order}"
     :order_is_closed(order) => "order {order} has been shipped or canceled"
     :order_is_short(order, missing) =>
-      "order {order} is {missing} m short. To send what's picked, add --partial"
+      "order {order} has {missing} m still to pick. To send what's picked, add --partial"
     :nothing_picked(order) => "no rolls are picked for order {order}"
     :another_is_picked(other) =>
       "ship or release order {other} first, since the next delivery has to match it"

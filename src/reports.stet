@@ -114,3 +114,27 @@ pub fn picking_list(account: Account, order: Code) -> Text {
   text.add("\nPicked: {amount(pick.rolls)}. The order needs {wanted} m.\n")
   text + spread_line(pick, account.approval)
 }
+
+pub fn shipment_receipt(account: Account, order: Code) -> Text {
+  shipment = account.last_shipment() else panic("the order has just shipped")
+  outstanding = account.outstanding(order)
+  rest = if outstanding == 0 {
+    "The order is complete."
+  } else {
+    "{outstanding} m is still to be sent."
+  }
+
+  "Shipped order {order} to {account.approval.customer}: {amount(shipment.rolls)}. {rest}\n"
+}
+
+pub fn history(account: Account) -> Text {
+  var text = approval_line(account.approval)
+  if account.last_shipment() is none { text.add("Nothing has been shipped yet.\n") }
+  for at, delivery in account.deliveries {
+    date = delivery.shipped else continue
+    text.add("\n{date}, order {delivery.order}: {amount(delivery.rolls)}\n")
+    text.add(delivery_table(delivery, account.approval, account.deliveries.get(at - 1)))
+  }
+
+  text
+}
