@@ -6,10 +6,12 @@ import time
 import zone
 import ./account { Approval }
 import ./color { Axis, Color, Lightness, Tolerance }
+import ./mill { Mill }
 import ./names { Code, Name }
 import ./refusal { Refusal }
 import ./reports
 import ./rolls { Length, Roll }
+import ./stock
 import ./storage
 
 // Picks rolls of cloth for repeat orders, without letting the color drift. Colors are CIELAB L*, a*
@@ -42,6 +44,8 @@ type Command =
   | rolls
   // list the open orders
   | orders
+  // show how much free cloth matches each customer's next delivery
+  | stock
   // print the shades that a customer has received
   | history(customer: Name, shade: Name)
 
@@ -72,68 +76,75 @@ table Exit | code: u8 {
 }
 
 // What a command has to tell the user.
-data Outcome { output: Text, exit: Exit = :done }
+data Outcome { output: Text, warnings: List<Text> = [], exit: Exit = :done }
 
 fn today() -> time.Date { zone.local(system.time_zone()).to_local(Clock.now()).date }
 
+// Saves a change, and adds the warnings about stock that it caused or altered.
+fn change<E>(file: Path, apply: readonly fn(edit Mill) -> Outcome fails E) -> Outcome {
+  storage.change(file, (edit mill) => {
+    known = Set.of(reports.stock_warnings(stock.outlooks(mill)))
+    outcome = apply(edit mill)
+    warnings = reports.stock_warnings(stock.outlooks(mill)).filter(line => not known.has(line))
+    Outcome { ..outcome, warnings }
+  })
+}
+
+fn pick(edit mill: Mill, order: Code) -> Outcome {
+  mill.pick(order)
+  account = mill.account_of(order)
+  list = reports.picking_list(account, order)
+  missing = account.missing(order)
+  if missing == 0 { return Outcome { output: list } }
+  Outcome { output: "{list}SHORT: {missing} m of matching cloth is missing.\n", exit: :short }
+}
+
 fn run(file: Path, command: Command) -> Outcome {
   match command {
-    :add_roll(code, l, a, b, length, options) => {
-      roll = Roll { fabric: options.fabric, color: Color { l, a, b }, length }
-      _ = storage.change(file, (edit mill) => mill.add_roll(code, roll))
+    :add_roll(code, l, a, b, length, options) => change(file, (edit mill) => {
+      mill.add_roll(code, Roll { fabric: options.fabric, color: Color { l, a, b }, length })
       Outcome { output: "Added roll {code}, {length} m.\n" }
-    }
-    :remove_roll(code) => {
-      _ = storage.change(file, (edit mill) => mill.remove_roll(code))
+    })
+    :remove_roll(code) => change(file, (edit mill) => {
+      mill.remove_roll(code)
       Outcome { output: "Removed roll {code}.\n" }
-    }
-    :approve(customer, shade, l, a, b, options) => {
-      sample = Color { l, a, b }
-      approval = Approval {
-        customer,
-        shade,
-        fabric: options.fabric,
-        sample,
-        tolerance: options.tolerance,
-      }
-
-      _ = storage.change(file, (edit mill) => {
-        if options.correct { mill.correct_approval(approval) } else { mill.approve(approval) }
-      })
-
+    })
+    :approve(customer, shade, l, a, b, options) => change(file, (edit mill) => {
+      ApproveOptions { tolerance, fabric, correct } = options
+      approval = Approval { customer, shade, fabric, sample: Color { l, a, b }, tolerance }
+      if correct { mill.correct_approval(approval) } else { mill.approve(approval) }
       Outcome { output: reports.approval_line(approval) }
-    }
-    :order(order, customer, shade, length) => {
-      _ = storage.change(file, (edit mill) => mill.add_order(order, customer, shade, length))
+    })
+    :order(order, customer, shade, length) => change(file, (edit mill) => {
+      mill.add_order(order, customer, shade, length)
       Outcome { output: "Added order {order}, {length} m.\n" }
+    })
+    :pick(order) => change(file, (edit mill) => pick(edit mill, order))
+    :ship(order, options) => {
+      date = today()
+      change(file, (edit mill) => {
+        mill.ship(order, date, options.partial)
+        Outcome { output: reports.shipment_receipt(mill.account_of(order), order) }
+      })
     }
-    :pick(order) => {
-      picked = storage.change(file, (edit mill) => mill.pick(order))
-      account = picked.account_of(order)
-      list = reports.picking_list(account, order)
-      missing = account.missing(order)
-      if missing == 0 { return Outcome { output: list } }
-      Outcome { output: "{list}SHORT: {missing} m of matching cloth is missing.\n", exit: :short }
-    }
+    :release(order) => change(file, (edit mill) => {
+      mill.release(order)
+      Outcome { output: "Released the rolls of order {order}.\n" }
+    })
+    :cancel(order) => change(file, (edit mill) => {
+      mill.cancel(order)
+      Outcome { output: "Canceled order {order}.\n" }
+    })
     :list(order) => {
       mill = storage.load(file)
       Outcome { output: reports.picking_list(mill.account_with_pick(order), order) }
     }
-    :ship(order, options) => {
-      date = today()
-      shipped = storage.change(file, (edit mill) => mill.ship(order, date, options.partial))
-      Outcome { output: reports.shipment_receipt(shipped.account_of(order), order) }
-    }
-    :release(order) => {
-      _ = storage.change(file, (edit mill) => mill.release(order))
-      Outcome { output: "Released the rolls of order {order}.\n" }
-    }
-    :cancel(order) => {
-      _ = storage.change(file, (edit mill) => mill.cancel(order))
-      Outcome { output: "Canceled order {order}.\n" }
-    }
     :rolls => Outcome { output: reports.free_rolls(storage.load(file)) }
     :orders => Outcome { output: reports.open_orders(storage.load(file)) }
+    :stock => {
+      outlooks = stock.outlooks(storage.load(file))
+      Outcome { output: reports.stock_table(outlooks), warnings: reports.stock_warnings(outlooks) }
+    }
     :history(customer, shade) => {
       mill = storage.load(file)
       Outcome { output: reports.history(mill.account_for(customer, shade)) }
@@ -161,5 +172,6 @@ fn main() -> u8 {
     return complain(:trouble, "the command was carried out, but its output was lost: {e}")
   }
 
+  for warning in outcome.warnings { io.print_error("shade: {warning}") }
   outcome.exit.code
 }

@@ -65,13 +65,19 @@ test "--data names another file, and a report needs one" with scenarios {
 
 const approve_navy = "approve Acme navy 50 0 0 --tolerance 1"
 
+fn navy_warning(matching: Str, shortfall: Str) -> Text {
+  "shade: warning: navy for Acme is running out. {matching} m matches, "
+    + "which is {shortfall} m too little for their open orders and one more.\n"
+}
+
 test "orders are entered, listed and canceled" with scenarios {
   with_shade(() => {
     expect_output(approve_navy, "Acme approved navy: L* 50.00, a* 0.00, b* 0.00, within 1.00.")
     expect_output("orders", "There are no open orders.")
     expect_output("order a1 ACME Navy 120", "Added order A1, 120.00 m.")
     given(["order A2 Acme navy 5", "order A3 Acme navy 7.5"])
-    expect_output("cancel A1", "Canceled order A1.")
+    expect run_command("cancel A1")
+      == CommandResult { stdout: "Canceled order A1.\n", stderr: navy_warning("0.00", "20.00") }
     expect_output(
       "orders",
       """
@@ -216,5 +222,50 @@ test "canceling the rest of an order keeps what was shipped" with scenarios {
     expect_output("orders", "There are no open orders.")
     expect run_command("history Acme navy").stdout.contains("order A1: 1 roll, 60.00 m")
     expect run_command("{approve_navy} --correct").exit_code == 1
+  })
+}
+
+test "a regular customer's stock is watched, whoever uses it up" with scenarios {
+  with_shade(() => {
+    given([approve_navy, "approve Brook blue 50 0.5 0 --tolerance 1"])
+    for at in 1..=4 { given(["add-roll R{at} 50 0.6 0 50"]) }
+    given([
+      "order A1 Acme navy 50",
+      "pick A1",
+      "ship A1",
+      "order A2 Acme navy 40",
+      "pick A2",
+      "ship A2",
+    ])
+
+    // This matches Acme's sample but not their last delivery, so it's no use to them.
+    given(["add-roll R5 50 -0.6 0 500", "order B1 Brook blue 50"])
+    expect run_command("pick B1").stderr == ""
+    expect run_command("order A3 Acme navy 10").stderr == navy_warning("50.00", "10.00")
+    given(["cancel A3", "cancel B1", "order B2 Brook blue 100"])
+    expect run_command("pick B2").stderr == navy_warning("0.00", "50.00")
+
+    // Only `stock` repeats a warning that hasn't changed.
+    expect run_command("ship B2").stderr == ""
+    expect run_command("stock") == CommandResult {
+      stdout: """
+        Customer  Shade  Matching  To pick  Usual order  Low by
+        Acme      navy       0.00     0.00        50.00   50.00
+        Brook     blue       0.00     0.00            -       -
+
+        """,
+      stderr: navy_warning("0.00", "50.00"),
+    }
+
+    given(["add-roll R6 50 0 0 50"])
+    expect run_command("stock").stderr == ""
+  })
+}
+
+test "a usual order is the longest of the last three" with scenarios {
+  with_shade(() => {
+    given([approve_navy])
+    for at, meters in [900, 10, 30, 20] { given(["order A{at} Acme navy {meters}"]) }
+    expect run_command("stock").stderr == navy_warning("0.00", "990.00")
   })
 }

@@ -1,17 +1,18 @@
 // The text that the commands print.
 import unicode
 import ./account { Account, Approval, Delivery }
-import ./color { Reading, difference, largest_difference }
+import ./color { difference, largest_difference }
 import ./mill { Mill }
 import ./names { Code }
 import ./rolls { Roll, Rolls, total_length }
+import ./stock { Outlook }
 
 fn fabric_cell(fabric: Code?) -> Text {
   if fabric is some(code) { "{code}" } else { "-" }
 }
 
-fn difference_cell(reading: Reading?) -> Text {
-  if reading is some(value) { "{value}" } else { "-" }
+fn number_cell<D: Decimal>(number: D?) -> Text {
+  if number is some(value) { value.text() } else { "-" }
 }
 
 fn measurement_cells(roll: Roll) -> List<Text> {
@@ -81,7 +82,7 @@ fn delivery_table(delivery: Delivery, approval: Approval, previous: read Deliver
     var row: List<Text> = ["{code}"]
     row.append(measurement_cells(roll))
     row.push("{difference(roll.color, approval.sample)}")
-    row.push(difference_cell(largest_difference([roll.color], previous_colors)))
+    row.push(number_cell(largest_difference([roll.color], previous_colors)))
     rows.push(row)
   }
 
@@ -137,4 +138,30 @@ pub fn history(account: Account) -> Text {
   }
 
   text
+}
+
+pub fn stock_table(outlooks: [Outlook]) -> Text {
+  var rows: List<List<Text>> = [
+    ["Customer", "Shade", "Matching", "To pick", "Usual order", "Low by"],
+  ]
+  for outlook in outlooks {
+    rows.push([
+      outlook.approval.customer,
+      outlook.approval.shade,
+      "{outlook.matching}",
+      "{outlook.to_pick}",
+      number_cell(outlook.usual_order),
+      number_cell(outlook.shortfall()),
+    ])
+  }
+
+  columns(rows, 2)
+}
+
+pub fn stock_warnings(outlooks: [Outlook]) -> List<Text> {
+  outlooks.filter_map(outlook => {
+    shortfall = try outlook.shortfall()
+    "warning: {outlook.approval.shade} for {outlook.approval.customer} is running out. "
+      + "{outlook.matching} m matches, which is {shortfall} m too little for their open orders and one more."
+  })
 }

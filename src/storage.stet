@@ -13,15 +13,15 @@ fn decode(saved: [u8]) -> Mill {
 // news.
 pub fn load(file: Path) -> Mill { decode(io.read(file)) }
 
-// Saves all of a change, or none of it if it fails, and returns the records as they were saved.
-// Other runs wait their turn, so two of them never see the same roll as free.
-pub fn change<E>(file: Path, apply: readonly fn(edit Mill) fails E) -> Mill {
-  var mill = Mill.new()
+// Saves all of a change, or none of it if it fails, and returns what `apply` returned. Other runs
+// wait their turn, so two of them never see the same roll as free.
+pub fn change<T: Owned, E>(file: Path, apply: readonly fn(edit Mill) -> T fails E) -> T {
+  var answer: T? = none
   io.update(file, contents => {
-    mill = if contents is some(saved) { decode(saved) } else { Mill.new() }
-    apply(edit mill)
+    var mill = if contents is some(saved) { decode(saved) } else { Mill.new() }
+    answer = apply(edit mill)
     json.encode(mill).into_bytes()
   })
 
-  mill
+  answer.take() else panic("an update that succeeds has called its function")
 }

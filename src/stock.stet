@@ -1,0 +1,43 @@
+// Compares the cloth that would match each customer's next delivery with what they're likely to
+// need.
+import ./account { Account, Approval }
+import ./mill { Mill }
+import ./rolls { Meters, Roll }
+
+const orders_to_be_regular = 2
+const recent_orders = 3
+
+pub data Outlook {
+  approval: Approval,
+  matching: Meters,      // in free rolls, which may match other customers too
+  to_pick: Meters,       // for open orders
+  usual_order: Meters?,  // none unless the customer is a regular
+}
+
+// Returns how much more matching cloth a regular customer needs for their open orders and one more.
+// Returns none if they have enough, or aren't a regular.
+pub fn Outlook.shortfall(self) -> Meters? {
+  needed = @to_pick + try @usual_order
+  if @matching < needed { needed - @matching } else { none }
+}
+
+fn usual_order(account: Account) -> Meters? {
+  if account.orders.size < orders_to_be_regular { return none }
+  account.orders.map((_, order) => Meters(order.length)).last_items(recent_orders).max()
+}
+
+// A pick is about to become the previous delivery, so cloth counts only if it matches that.
+fn outlook(account: Account, free: [Roll]) -> Outlook {
+  Outlook {
+    approval: account.approval,
+    matching: free.sum(roll => if account.accepts(roll) { Meters(roll.length) } else { 0 }),
+    to_pick: account.orders.keys().sum(order => account.missing(order)),
+    usual_order: usual_order(account),
+  }
+}
+
+// Returns an outlook for each account, in the same order.
+pub fn outlooks(mill: Mill) -> List<Outlook> {
+  free = mill.free_rolls().values()
+  mill.accounts.map(account => outlook(account, free))
+}
