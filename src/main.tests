@@ -1,5 +1,7 @@
 // These tests run the real main on a simulated machine.
-import server/scenarios { CommandResult, read_file, run_command, write_file }
+import server/scenarios {
+  CommandResult, check_all_or_nothing, check_concurrent, read_file, run_command, write_file,
+}
 
 fn with_shade(scene: fn()) { scenarios.run(main, autostart: false, scene) }
 
@@ -267,5 +269,59 @@ test "a usual order is the longest of the last three" with scenarios {
     given([approve_navy])
     for at, meters in [900, 10, 30, 20] { given(["order A{at} Acme navy {meters}"]) }
     expect run_command("stock").stderr == navy_warning("0.00", "990.00")
+  })
+}
+
+// Two customers want the one free roll, and a third has a pick that's ready to ship.
+fn given_rivals() {
+  given(["add-roll R1 50 0 0 50", "add-roll R2 50 0.1 0 50"])
+  for customer in ["A", "B", "C"] {
+    given(["approve {customer} navy 50 0 0 --tolerance 1", "order {customer}1 {customer} navy 50"])
+  }
+
+  given(["pick C1"])
+}
+
+const reads: List<Text> = ["rolls", "orders", "stock", "history C navy"]
+
+table Rival | arguments: Str {
+  pick_a    | "pick A1"
+  pick_b    | "pick B1"
+  ship      | "ship C1"
+  release   | "release C1"
+  remove    | "remove-roll R2"
+  report    | "orders"
+}
+
+test "two commands at once act as if one ran after the other" (first: Rival, second: Rival)
+    with scenarios {
+  with_shade(() => {
+    given_rivals()
+    check_concurrent(first.arguments, second.arguments, reads: reads)
+  })
+}
+
+test "whatever fails, a command is saved whole or not at all" with scenarios {
+  with_shade(() => {
+    given_rivals()
+    check_all_or_nothing(each("pick A1", "ship C1", "add-roll R3 50 0 0 5"), reads: reads)
+  })
+}
+
+test "a file that was edited to break a rule is rejected" with scenarios {
+  with_shade(() => {
+    given_rivals()
+    given(["pick A1"])
+    saved = read_file("shade.json") else panic("it was saved")
+    (before, after) = each(
+      (`"tolerance":1.00`, `"tolerance":0.05`),
+      (`"account":2`, `"account":0`),
+      (
+        `"deliveries":[]`,
+        `"deliveries":[{"order":"B1","rolls":{"R1":{"color":{"l":50,"a":0,"b":0},"length":50}}}]`,
+      ),
+    )
+    write_file("shade.json", saved.replace(before, after))
+    expect run_command("orders").stderr.starts_with("shade: the data file is damaged")
   })
 }
