@@ -123,6 +123,12 @@ pub fn Account.add_order(edit self, code: Code, length: Length) { @orders[code] 
 // pick.
 pub fn Account.add_pick(edit self, order: Code, free: Rolls) -> Rolls {
   require @orders.has(order), @pick() is none
+  claim every code, roll in result { free.get(code) == roll }
+  claim if result.is_empty() {
+    identical(@deliveries, old @deliveries)
+  } else {
+    identical(@deliveries, old @deliveries + [Delivery { order, rolls: result, shipped: none }])
+  }
 
   matching = free.filter((_, roll) => @accepts(roll))
   chosen = picking.choose(matching, @target(), @outstanding(order))

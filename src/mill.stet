@@ -15,19 +15,29 @@ pub type Mill {
   pub readonly accounts: List<Account>,
 }
   // Every roll in a delivery is one that was entered, and that delivery is its only holder.
-  claim every at, account in @accounts {
-    every number, delivery in account.deliveries {
-      every code, roll in delivery.rolls {
-        @rolls.get(code) == roll and @holders.get(code) == Holder { account: at, delivery: number }
-      }
-    }
-  }
+  claim every at, account in @accounts { holds_its_rolls(account, at, @rolls, @holders) }
   // No roll is held back for a delivery that doesn't have it.
   claim every code, holder in @holders {
     holder.account < @accounts.size
       and holder.delivery < @accounts[holder.account].deliveries.size
       and @accounts[holder.account].deliveries[holder.delivery].rolls.has(code)
   }
+
+spec fn holds_its_rolls(
+  account: Account,
+  at: Int,
+  rolls: Rolls,
+  holders: Map<Code, Holder>,
+) -> Bool {
+  every number, delivery in account.deliveries {
+    every code, roll in delivery.rolls {
+      rolls.get(code) == roll
+        and holders.get(code) is some(holder)
+        and holder.account == at
+        and holder.delivery == number
+    }
+  }
+}
 
 pub Mill is Json { is_saved = true }
 
@@ -119,7 +129,20 @@ fn Mill.add_pick(edit self, at: Size, order: Code) {
   free = @free_rolls()
   holder = Holder { account: at, delivery: @accounts[at].deliveries.size }
   chosen = @accounts[at].add_pick(order, free)
-  for code, _ in chosen { @holders[code] = holder }
+  hold(edit @holders, chosen, holder)
+
+  prove every code, roll in chosen { @rolls.get(code) == roll and not (old @holders).has(code) }
+  prove every code, earlier in old @holders { @holders.get(code) == earlier }
+  prove every other, account in old @accounts { holds_its_rolls(account, other, @rolls, @holders) }
+  prove holds_its_rolls(@accounts[at], at, @rolls, @holders)
+}
+
+fn hold(edit holders: Map<Code, Holder>, rolls: Rolls, holder: Holder) {
+  claim every code: Code {
+    holders.get(code) == if rolls.has(code) { some(holder) } else { (old holders).get(code) }
+  }
+
+  for code, _ in rolls { holders[code] = holder }
 }
 
 fn Mill.drop_pick(edit self, at: Size) {
@@ -128,6 +151,13 @@ fn Mill.drop_pick(edit self, at: Size) {
   @accounts[at].drop_pick()
   dropped = Holder { account: at, delivery: @accounts[at].deliveries.size }
   @holders.retain((_, holder) => holder != dropped)
+
+  prove every code, holder in old @holders { holder == dropped or @holders.get(code) == holder }
+  prove every code, holder in @holders { holder != dropped and (old @holders).get(code) == holder }
+  prove holds_its_rolls(@accounts[at], at, @rolls, @holders)
+  prove every other, account in old @accounts {
+    other == at or holds_its_rolls(account, other, @rolls, @holders)
+  }
 }
 
 // Frees the rolls that were picked for an order, which stays open.
