@@ -95,8 +95,29 @@ pub fn Account.missing(self, order: Code) -> Meters {
   max(@outstanding(order) - @picked_length(order), 0)
 }
 
+// What "matching cloth" means, in the brief's words.
+pub spec fn Account.matches(self, roll: Roll) -> Bool {
+  roll.fabric == @approval.fabric
+    and is_within(roll.color, @approval.sample, @approval.tolerance)
+    and if @last_shipment() is some(previous) {
+      every _, earlier in previous.rolls {
+        is_within(roll.color, earlier.color, @approval.tolerance)
+      }
+    }
+}
+
+// Drift never leaves a customer beyond help: cloth that's dyed exactly to the sample always
+// matches.
+pub proof fn the_sample_always_matches(account: Account, roll: Roll) {
+  claim if roll.fabric == account.approval.fabric and roll.color == account.approval.sample {
+    account.matches(roll)
+  }
+}
+
 // Whether the roll could be in the delivery that follows the latest one, shipped or not.
 pub fn Account.accepts(self, roll: Roll) -> Bool {
+  claim if @pick() is none { result == @matches(roll) }
+
   if roll.fabric != @approval.fabric { return false }
   if not is_within(roll.color, @approval.sample, @approval.tolerance) { return false }
   previous = @deliveries.last() else return true
@@ -130,6 +151,11 @@ pub fn Account.add_pick(edit self, order: Code, free: Rolls) -> Rolls {
     identical(@deliveries, old @deliveries + [Delivery { order, rolls: result, shipped: none }])
   }
 
+  claim @missing(order) == max((old self).outstanding(order) - total_length(result), 0)
+  claim if @missing(order) > 0 {
+    every code, roll in free { result.has(code) or not @matches(roll) }
+  }
+
   matching = free.filter((_, roll) => @accepts(roll))
   chosen = picking.choose(matching, @target(), @outstanding(order))
   if not chosen.is_empty() {
@@ -147,6 +173,9 @@ pub fn Account.drop_pick(edit self) {
 
 pub fn Account.ship(edit self, date: time.Date) {
   require @pick() is not none
+
+  // What was picked is what the next delivery has to match.
+  claim identical(@last_shipment()?.rolls, (old self).pick()?.rolls)
 
   @deliveries[@deliveries.size - 1].shipped = date
 }

@@ -22,6 +22,18 @@ pub type Mill {
       and holder.delivery < @accounts[holder.account].deliveries.size
       and @accounts[holder.account].deliveries[holder.delivery].rolls.has(code)
   }
+  claim every method { keeps_the_past(old self, self) }
+
+// An approval stays as it is once it has orders, and so does every delivery that has shipped.
+spec fn keeps_the_past(before: Mill, after: Mill) -> Bool {
+  before.accounts.size <= after.accounts.size and every at, account in before.accounts {
+    (account.orders.is_empty() or after.accounts[at].approval == account.approval)
+      and every number, delivery in account.deliveries {
+        delivery.shipped is none
+          or identical(after.accounts[at].deliveries.get(number), some(delivery))
+      }
+  }
+}
 
 spec fn holds_its_rolls(
   account: Account,
@@ -37,6 +49,17 @@ spec fn holds_its_rolls(
         and holder.delivery == number
     }
   }
+}
+
+// No roll is promised twice: two deliveries that share a roll are the same delivery.
+pub proof fn no_roll_is_promised_twice(mill: Mill, code: Code, first: Holder, second: Holder) {
+  claim if has_roll(mill, first, code) and has_roll(mill, second, code) { first == second }
+}
+
+spec fn has_roll(mill: Mill, holder: Holder, code: Code) -> Bool {
+  mill.accounts.get(holder.account) is some(account)
+    and account.deliveries.get(holder.delivery) is some(delivery)
+    and delivery.rolls.has(code)
 }
 
 pub Mill is Json { is_saved = true }
@@ -112,6 +135,11 @@ pub fn Mill.account_with_pick(self, order: Code) -> read Account { @accounts[@fi
 // Promises rolls to an order. One that's covered keeps its rolls, since its picking list may have
 // been printed. One that's short chooses afresh, since a new dye lot may cover all of it.
 pub fn Mill.pick(edit self, order: Code) {
+  // An order is left short only if no free roll matches.
+  claim if succeeds and @account_of(order).missing(order) > 0 {
+    every code, roll in @rolls { @holders.has(code) or not @account_of(order).matches(roll) }
+  }
+
   at = @find_open_order(order)
   if @accounts[at].pick() is some(pick) {
     // Whichever order ships first is the other's previous delivery, so only one can be picked.
@@ -125,6 +153,9 @@ pub fn Mill.pick(edit self, order: Code) {
 
 fn Mill.add_pick(edit self, at: Size, order: Code) {
   require at < @accounts.size, @accounts[at].orders.has(order), @accounts[at].pick() is none
+  claim if @accounts[at].missing(order) > 0 {
+    every code, roll in @rolls { @holders.has(code) or not @accounts[at].matches(roll) }
+  }
 
   free = @free_rolls()
   holder = Holder { account: at, delivery: @accounts[at].deliveries.size }

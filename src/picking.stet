@@ -8,6 +8,7 @@ import ./rolls { Meters, Rolls, total_length }
 pub fn choose(matching: Rolls, target: Target, wanted: Meters) -> Rolls {
   claim every code, roll in result { matching.get(code) == roll }
   claim min(total_length(result), wanted) == min(total_length(matching), wanted)
+  claim if total_length(result) < wanted { identical(result, matching) }
 
   var chosen = copy matching, surplus = total_length(matching) - wanted
   if surplus <= 0 { return chosen }
