@@ -1,0 +1,48 @@
+#!/bin/sh
+# Runs each command on a large mill: 50,000 rolls and 500 customers. Customer 0 matches 2,000 of the
+# rolls, and orders half of them at once.
+set -eu
+
+awk 'BEGIN {
+  srand(1)
+  printf "{\"holders\":{},\"rolls\":{"
+  for (n = 0; n < 50000; n++) {
+    shade = n < 2000 ? 0 : 1 + n % 499
+    printf "%s\"R%d\":{\"color\":{\"l\":%.2f,\"a\":%.2f,\"b\":%.2f},\"length\":50}", (n ? "," : ""), n,
+      49.72 + rand() * 0.56, shade % 25 * 3 - 0.28 + rand() * 0.56, int(shade / 25) * 3 - 0.28 + rand() * 0.56
+  }
+  printf "},\"accounts\":["
+  for (n = 0; n < 500; n++) {
+    printf "%s{\"approval\":{\"customer\":\"C%d\",\"shade\":\"navy\",\"tolerance\":1,", (n ? "," : ""), n
+    printf "\"sample\":{\"l\":50,\"a\":%d,\"b\":%d}},\"orders\":{},\"deliveries\":[]}", n % 25 * 3, int(n / 25) * 3
+  }
+  printf "]}"
+}' > shade.json
+
+# Runs a command, and checks its exit code and that it prints this text.
+check() {
+  expected_code=$1 text=$2
+  shift 2
+  code=0
+  "$PROGRAM" "$@" > out 2>&1 || code=$?
+  if [ "$code" != "$expected_code" ] || ! grep -qF -- "$text" out; then
+    echo "$*: expected exit code $expected_code and '$text', but got $code: $(tail -n 5 out)"
+    exit 1
+  fi
+}
+
+check 0 'Added roll' add-roll X1 100 -200 200 1000000
+check 0 'Removed roll' remove-roll X1
+check 0 'approved' approve New red 0 200 -200 --tolerance 100
+check 0 'Added order' order A1 C0 navy 50000
+check 0 'Picked: 1,000 rolls, 50000.00 m' pick A1
+check 0 'Picked: 1,000 rolls, 50000.00 m' list A1
+check 0 'The order is complete' ship A1
+check 0 'running out' order A2 C0 navy 1000000
+check 3 'SHORT: 950000.00 m' pick A2
+check 0 '950000.00' orders
+check 0 'Released' release A2
+check 0 'Canceled' cancel A2
+check 0 'Free: 49,000 rolls' rolls
+check 0 '50000.00' stock
+check 0 'order A1: 1,000 rolls' history C0 navy
