@@ -118,10 +118,14 @@ pub proof fn the_sample_always_matches(account: Account, roll: Roll) {
 pub fn Account.accepts(self, roll: Roll) -> Bool {
   claim if @pick() is none { result == @matches(roll) }
 
+  @accepts_after(@deliveries.last(), roll)
+}
+
+pub fn Account.accepts_after(self, previous: read Delivery?, roll: Roll) -> Bool {
   if roll.fabric != @approval.fabric { return false }
   if not is_within(roll.color, @approval.sample, @approval.tolerance) { return false }
-  previous = @deliveries.last() else return true
-  previous.rolls.all((_, earlier) => is_within(roll.color, earlier.color, @approval.tolerance))
+  delivery = previous else return true
+  delivery.rolls.all((_, earlier) => is_within(roll.color, earlier.color, @approval.tolerance))
 }
 
 pub fn Delivery.colors(self) -> List<Color> { @rolls.map((_, roll) => roll.color) }

@@ -325,3 +325,12 @@ test "a file that was edited to break a rule is rejected" with scenarios {
     expect run_command("orders").stderr.starts_with("shade: the data file is damaged")
   })
 }
+
+test "cloth that can't complete a short pick counts only once that has shipped" with scenarios {
+  with_shade(() => {
+    given([approve_navy, "add-roll R1 50 0.6 0 60", "order A1 Acme navy 60", "pick A1", "ship A1"])
+    given(["add-roll R2 50 0.3 0 55", "add-roll R3 50 -0.6 0 60", "order A2 Acme navy 80"])
+    expect run_command("pick A2").stderr == navy_warning("0.00", "105.00")
+    expect run_command("ship A2 --partial").stderr == navy_warning("60.00", "45.00")
+  })
+}

@@ -26,11 +26,23 @@ fn usual_order(account: Account) -> Meters? {
   account.orders.map((_, order) => Meters(order.length)).last_items(recent_orders).max()
 }
 
-// A pick is about to become the previous delivery, so cloth counts only if it matches that.
+// A pick is about to become the previous delivery, so cloth counts only if it matches that. While
+// the pick is short, cloth also has to match the last shipment, or it couldn't make up what's
+// missing.
+fn matching_length(account: Account, free: [Roll]) -> Meters {
+  is_short = account.pick() is some(pick) and account.missing(pick.order) > 0
+  free
+    .filter(
+      roll => account.accepts(roll)
+        and (not is_short or account.accepts_after(account.last_shipment(), roll))
+    )
+    .sum(roll => roll.length)
+}
+
 fn outlook(account: Account, free: [Roll]) -> Outlook {
   Outlook {
     approval: account.approval,
-    matching: free.sum(roll => if account.accepts(roll) { Meters(roll.length) } else { 0 }),
+    matching: matching_length(account, free),
     to_pick: account.orders.keys().sum(order => account.missing(order)),
     usual_order: usual_order(account),
   }
