@@ -26,3 +26,22 @@ The brief leaves these open. Each has the answer that the program uses until the
 4. The sample and the tolerance stay put while an order is open, and for good after a delivery.
 5. A confirmed shipment is never changed or forgotten.
 6. A command is saved whole or not at all, even if the power fails or two people work at once.
+
+## Other rules
+- A difference that equals the tolerance matches. Printed differences are rounded up.
+- A customer has one picked order for each shade at a time, since whichever ships first is the
+  other's previous delivery. A partial shipment counts as a previous delivery too.
+- A short order keeps the rolls that it was given. Picking it again chooses afresh, and may swap
+  them. Picking a covered order again changes nothing.
+- Cloth goes to whichever order is picked first. The stock figures count a free roll for every
+  customer whom it matches, and they take a pick as the previous delivery. While a pick is short,
+  they count only cloth that matches the last shipment too.
+- A command that changes the records prints the warnings that are new or different. `stock` prints
+  them all. They go to standard error, and don't change the exit code.
+- A roll matches only a sample of the same fabric. One with no fabric matches only a sample with none.
+- Case and surrounding spaces don't matter in any name. Rolls, orders and fabrics print in capitals.
+- A shipped roll's code can't be used again. An order that's canceled before any shipment is
+  forgotten, so its code can, and it doesn't count toward being a regular.
+- A shipment can't be undone, and there are no returns. A new sample needs a new shade name.
+- L\* is from 0 to 100, a\* and b\* from -200 to 200, a tolerance from 0 to 100, and a length from
+  0.01 to 1,000,000 m. A third decimal place is rejected, not rounded.

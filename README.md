@@ -1,3 +1,86 @@
 # shade
 
-Picks rolls of cloth for repeat orders, without letting the color drift from one delivery to the next.
+Picks rolls of cloth for repeat orders, without letting the color drift from one delivery to the
+next. It remembers the rolls that each customer received, prints picking lists, and warns when a
+regular customer's matching stock is running out.
+
+Build it with `stet build`, and copy tmp/main to your PATH as `shade`.
+
+## An example
+Colors are CIELAB L\*, a\* and b\*, and lengths are meters. Both take up to two decimal places.
+
+```console
+$ shade approve Acme navy 24.5 3.1 -18.2 --tolerance 1
+Acme approved navy: L* 24.50, a* 3.10, b* -18.20, within 1.00.
+$ shade add-roll R1 25.1 3.2 -18.0 60
+Added roll R1, 60.00 m.
+$ shade order A1 Acme navy 60
+Added order A1, 60.00 m.
+$ shade pick A1 > picking-list.txt
+$ shade ship A1
+Shipped order A1 to Acme: 1 roll, 60.00 m. The order is complete.
+$ shade add-roll R2 24.8 3.1 -18.1 55
+Added roll R2, 55.00 m.
+$ shade add-roll R3 23.9 3.1 -18.3 60
+Added roll R3, 60.00 m.
+$ shade order A2 Acme navy 80
+Added order A2, 80.00 m.
+shade: warning: navy for Acme is running out. 55.00 m matches, which is 105.00 m too little for their open orders and one more.
+$ shade pick A2
+Picking list for order A2
+Acme approved navy: L* 24.50, a* 3.10, b* -18.20, within 1.00.
+The previous delivery was on 2027-01-07, for order A1.
+
+Roll     L*    a*      b*  Meters  From sample  From previous
+R2    24.80  3.10  -18.10   55.00         0.32           0.34
+
+Picked: 1 roll, 55.00 m. The order needs 80.00 m.
+SHORT: 25.00 m of matching cloth is missing.
+shade: warning: navy for Acme is running out. 0.00 m matches, which is 105.00 m too little for their open orders and one more.
+```
+R3 is close enough to the sample, but too far from what Acme last received, so it stays in stock.
+
+## Commands
+| Command | What it does |
+|-|-|
+| `add-roll ROLL L A B METERS` | Enters a roll. |
+| `remove-roll ROLL` | Takes a free roll out of stock. |
+| `approve CUSTOMER SHADE L A B --tolerance DELTA` | Enters an approved sample. `--correct` replaces one that has no orders. |
+| `order ORDER CUSTOMER SHADE METERS` | Enters an order. |
+| `pick ORDER` | Promises matching rolls to it, and prints the picking list. |
+| `list ORDER` | Prints that list again. |
+| `ship ORDER` | Confirms that the rolls were sent today. `--partial` ships a short order and keeps the rest open. |
+| `release ORDER` | Frees its rolls, and keeps it open. |
+| `cancel ORDER` | Frees its rolls, and cancels what hasn't shipped. |
+| `rolls`, `orders` | List the free rolls, and the open orders. |
+| `stock` | Shows how much free cloth matches each customer, and who is running low. |
+| `history CUSTOMER SHADE` | Prints each shipment, with its rolls' colors. |
+
+If the mill weaves several kinds of cloth, give `--fabric NAME` to `add-roll` and `approve`. The
+records are kept in shade.json in the current folder, or in the file that `--data FILE` names.
+
+The exit code is 0 for success, 1 if the records don't allow the command, 2 for a wrong argument or
+trouble with a file, and 3 if `pick` came up short. NOTES.md has the finer rules.
+
+## How sure it is
+**Proved,** for the records that any command leaves:
+- Every roll that's promised or shipped is the right fabric, and is within tolerance of the approved
+  sample and of every roll in the delivery before it.
+- No roll is in two deliveries, whether promised or shipped.
+- If `pick` leaves an order short, no free roll matches. Adding up the lengths to get the missing
+  amount is only tested.
+- A sample and its tolerance don't change while they have orders or deliveries, and a shipment never
+  changes.
+- Cloth of the right fabric that's dyed exactly to the sample always matches.
+
+**Checked on every load:** a file that has been edited to break either of the first two is rejected.
+
+**Only tested:**
+- Which commands are allowed, and the exact missing length, against a plain model.
+- That the chosen rolls are close together, with none to spare. The search is quick and not
+  exhaustive, so it can miss the closest group when an order needs nearly all of one.
+- The stock warnings, the command line and all that's printed.
+- Saving, through crashes, power cuts and several people working at once.
+
+With 50,000 rolls and 500 customers, a command takes about 0.2 s, and picking 1,000 rolls out of
+2,000 that match takes about 2 s. Picking 5,000 out of 10,000 takes about 30 s.
