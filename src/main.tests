@@ -326,6 +326,24 @@ test "a file that was edited to break a rule is rejected" with scenarios {
   })
 }
 
+test "a file that has a customer's shade or an order in two accounts is rejected" with scenarios {
+  with_shade(() => {
+    given([approve_navy, "add-roll R1 50 0.6 0 60", "order A1 Acme navy 60", "pick A1", "ship A1"])
+    given(["approve Brook blue 50 0 0 --tolerance 1", "approve Clay navy 50 0 0 --tolerance 1"])
+
+    // R2 matches the sample, but not what Acme last received.
+    given(["add-roll R2 50 -0.6 0 60", "order C1 Clay navy 60"])
+    saved = read_file("shade.json") else panic("it was saved")
+    (before, after) =
+      each((`"Clay"`, `"Acme"`), (`"Clay"`, `" ACME"`), (`"C1"`, `"A1"`), (`"C1"`, `"a1"`))
+    edited = saved.replace(before, after)
+    write_file("shade.json", edited)
+    result = run_command(each("pick C1", "orders"))
+    expect result.exit_code == 2 and result.stderr.starts_with("shade: the data file is damaged")
+    expect read_file("shade.json") == edited
+  })
+}
+
 test "cloth that can't complete a short pick counts only once that has shipped" with scenarios {
   with_shade(() => {
     given([approve_navy, "add-roll R1 50 0.6 0 60", "order A1 Acme navy 60", "pick A1", "ship A1"])

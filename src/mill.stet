@@ -22,7 +22,30 @@ pub type Mill {
       and holder.delivery < @accounts[holder.account].deliveries.size
       and @accounts[holder.account].deliveries[holder.delivery].rolls.has(code)
   }
+  // A customer has one account for each shade, so its last shipment is what they last received.
+  claim has_each_shade_once(@accounts)
+  // An order's code is in one account.
+  claim has_each_order_once(@accounts)
   claim every method { keeps_the_past(old self, self) }
+
+spec fn has_each_shade_once(accounts: [Account]) -> Bool {
+  every at in 0..accounts.size {
+    every earlier in 0..at {
+      not accounts[earlier].approval.is_for(
+        accounts[at].approval.customer,
+        accounts[at].approval.shade,
+      )
+    }
+  }
+}
+
+spec fn has_each_order_once(accounts: [Account]) -> Bool {
+  every at in 0..accounts.size {
+    every earlier in 0..at {
+      every order, _ in accounts[at].orders { not accounts[earlier].orders.has(order) }
+    }
+  }
+}
 
 // An approval stays as it is once it has orders, and so does every delivery that has shipped.
 spec fn keeps_the_past(before: Mill, after: Mill) -> Bool {
