@@ -326,6 +326,29 @@ test "a file that was edited to break a rule is rejected" with scenarios {
   })
 }
 
+// The first release saved this. It has a shipment and a pick.
+const first_layout =
+  `{"rolls":{"R1":{"fabric":"TWILL","color":{"l":50.00,"a":0.60,"b":0.00},"length":60.00},`
+    + `"R2":{"fabric":"TWILL","color":{"l":50.00,"a":0.30,"b":0.00},"length":5.50}},`
+    + `"holders":{"R1":{"account":0,"delivery":0},"R2":{"account":0,"delivery":1}},`
+    + `"accounts":[{"approval":{"customer":"Acme","shade":"navy","fabric":"TWILL",`
+    + `"sample":{"l":50.00,"a":0.00,"b":0.00},"tolerance":1.00},`
+    + `"orders":{"A1":{"length":60.00,"is_canceled":false},"A2":{"length":5.00,"is_canceled":false}},`
+    + `"deliveries":[{"order":"A1","rolls":{"R1":{"fabric":"TWILL",`
+    + `"color":{"l":50.00,"a":0.60,"b":0.00},"length":60.00}},"shipped":"2027-01-07"},`
+    + `{"order":"A2","rolls":{"R2":{"fabric":"TWILL",`
+    + `"color":{"l":50.00,"a":0.30,"b":0.00},"length":5.50}}}]}]}`
+
+test "a file from the first release is read, and is saved again as it was" with scenarios {
+  with_shade(() => {
+    write_file("shade.json", first_layout)
+    expect run_command("list A2").stdout
+      .contains("previous delivery was on 2027-01-07, for order A1")
+    given(["add-roll R3 50 0 0 5", "remove-roll R3"])
+    expect read_file("shade.json") == first_layout
+  })
+}
+
 test "a file that has a customer's shade or an order in two accounts is rejected" with scenarios {
   with_shade(() => {
     given([approve_navy, "add-roll R1 50 0.6 0 60", "order A1 Acme navy 60", "pick A1", "ship A1"])
@@ -338,8 +361,11 @@ test "a file that has a customer's shade or an order in two accounts is rejected
       each((`"Clay"`, `"Acme"`), (`"Clay"`, `" ACME"`), (`"C1"`, `"A1"`), (`"C1"`, `"a1"`))
     edited = saved.replace(before, after)
     write_file("shade.json", edited)
-    result = run_command(each("pick C1", "orders"))
-    expect result.exit_code == 2 and result.stderr.starts_with("shade: the data file is damaged")
+    expect run_command(each("pick C1", "orders")) == CommandResult {
+      exit_code: 2,
+      stderr: "shade: the data file is damaged: has a customer's shade, or an order, in two accounts\n",
+    }
+
     expect read_file("shade.json") == edited
   })
 }

@@ -1,6 +1,7 @@
 // Everything that the mill has on record, and the changes that can be made to it.
 import json { Json }
 import time
+import unicode { name_key }
 import ./account { Account, Approval }
 import ./names { Code, Name }
 import ./refusal { Refusal }
@@ -17,11 +18,7 @@ pub type Mill {
   // Every roll in a delivery is one that was entered, and that delivery is its only holder.
   claim every at, account in @accounts { holds_its_rolls(account, at, @rolls, @holders) }
   // No roll is held back for a delivery that doesn't have it.
-  claim every code, holder in @holders {
-    holder.account < @accounts.size
-      and holder.delivery < @accounts[holder.account].deliveries.size
-      and @accounts[holder.account].deliveries[holder.delivery].rolls.has(code)
-  }
+  claim every code, holder in @holders { has_roll(@accounts, holder, code) }
   // A customer has one account for each shade, so its last shipment is what they last received.
   claim has_each_shade_once(@accounts)
   // An order's code is in one account.
@@ -29,20 +26,17 @@ pub type Mill {
   claim every method { keeps_the_past(old self, self) }
 
 spec fn has_each_shade_once(accounts: [Account]) -> Bool {
-  every at in 0..accounts.size {
+  every at, account in accounts {
     every earlier in 0..at {
-      not accounts[earlier].approval.is_for(
-        accounts[at].approval.customer,
-        accounts[at].approval.shade,
-      )
+      not accounts[earlier].approval.is_for(account.approval.customer, account.approval.shade)
     }
   }
 }
 
 spec fn has_each_order_once(accounts: [Account]) -> Bool {
-  every at in 0..accounts.size {
+  every at, account in accounts {
     every earlier in 0..at {
-      every order, _ in accounts[at].orders { not accounts[earlier].orders.has(order) }
+      every order, _ in account.orders { not accounts[earlier].orders.has(order) }
     }
   }
 }
@@ -76,16 +70,71 @@ spec fn holds_its_rolls(
 
 // No roll is promised twice: two deliveries that share a roll are the same delivery.
 pub proof fn no_roll_is_promised_twice(mill: Mill, code: Code, first: Holder, second: Holder) {
-  claim if has_roll(mill, first, code) and has_roll(mill, second, code) { first == second }
+  claim if has_roll(mill.accounts, first, code) and has_roll(mill.accounts, second, code) {
+    first == second
+  }
 }
 
-spec fn has_roll(mill: Mill, holder: Holder, code: Code) -> Bool {
-  mill.accounts.get(holder.account) is some(account)
+spec fn has_roll(accounts: [Account], holder: Holder, code: Code) -> Bool {
+  accounts.get(holder.account) is some(account)
     and account.deliveries.get(holder.delivery) is some(delivery)
     and delivery.rolls.has(code)
 }
 
 pub Mill is Json { is_saved = true }
+
+// A mill as its file has it. The reader tests these claims as they're written, and `from_stand_in`
+// tests Mill's others in one pass, since comparing every two accounts would slow each command.
+pub type SavedMill { rolls: Rolls, holders: Map<Code, Holder>, accounts: List<Account> }
+  claim every at, account in @accounts { holds_its_rolls(account, at, @rolls, @holders) }
+  claim every code, holder in @holders { has_roll(@accounts, holder, code) }
+
+pub SavedMill is Json
+
+pub Mill is StandIn {
+  rejection = "has a customer's shade, or an order, in two accounts"
+
+  fn stand_in(self) -> SavedMill {
+    SavedMill { rolls: @rolls, holders: @holders, accounts: @accounts }
+  }
+
+  fn from_stand_in(take saved: SavedMill) -> Mill? {
+    if repeats_a_shade(saved.accounts) or repeats_an_order(saved.accounts) { return none }
+    SavedMill { rolls, holders, accounts } = take saved
+    Mill { rolls, holders, accounts }
+  }
+}
+
+// These tests never turn away a mill that a command has left, and they change nothing in it.
+pub proof fn a_saved_mill_passes_the_tests(mill: Mill) {
+  claim Mill.from_stand_in(mill.stand_in()) is some(loaded) and identical(loaded, mill)
+}
+
+fn repeats_a_shade(accounts: [Account]) -> Bool {
+  claim result == not has_each_shade_once(accounts)
+
+  shades =
+    accounts.map(account => (name_key(account.approval.customer), name_key(account.approval.shade)))
+  Set.of(shades).size < shades.size
+}
+
+fn repeats_an_order(accounts: [Account]) -> Bool {
+  claim result == not has_each_order_once(accounts)
+
+  var seen = Set<Code>()
+  for at, account in accounts {
+    invariant every order: Code {
+      seen.has(order) == any earlier in 0..at { accounts[earlier].orders.has(order) }
+    }
+
+    invariant has_each_order_once(accounts[..at])
+
+    if account.orders.any((order, _) => seen.has(order)) { return true }
+    for order, _ in account.orders { seen.add(order) }
+  }
+
+  false
+}
 
 pub fn Mill.new() -> Mill { Mill { rolls: Map(), holders: Map(), accounts: [] } }
 
