@@ -7,7 +7,7 @@ import ./grouping { Target }
 import ./names { Code, Name, is_same_name }
 import ./picking
 import ./refusal { Refusal }
-import ./rolls { Length, Meters, Roll, Rolls, total_length }
+import ./rolls { Length, Meters, Roll, Rolls, length_of, total_length }
 
 pub data Approval {
   customer: Name,
@@ -80,9 +80,35 @@ pub fn Account.shipped_length(self, order: Code) -> Meters {
   })
 }
 
+// What was ordered, less the rolls that have been sent for it. It's below 0 if they came to more.
+pub spec fn Account.still_to_ship(self, order: Code) -> Meters {
+  entered = @orders.get(order) else return 0
+  if entered.is_canceled { return 0 }
+  entered.length
+    - @deliveries.sum(delivery => if delivery.order == order and delivery.shipped is not none {
+      length_of(delivery.rolls.entry_list())
+    } else {
+      Meters(0)
+    })
+}
+
+// The rolls that are promised to an order, and haven't been sent.
+pub spec fn Account.promised(self, order: Code) -> [MapEntry<Code, Roll>] {
+  if @deliveries.last() is some(last) and last.shipped is none and last.order == order {
+    last.rolls.entry_list()
+  } else {
+    []
+  }
+}
+
+pub spec fn Account.uncovered(self, order: Code) -> Meters {
+  max(@still_to_ship(order) - length_of(@promised(order)), 0)
+}
+
 // What's still to be shipped. An order is open while this is above 0.
 pub fn Account.outstanding(self, order: Code) -> Meters {
   require @orders.has(order)
+  claim result == max(@still_to_ship(order), 0)
 
   if @orders[order].is_canceled { return 0 }
   max(@orders[order].length - @shipped_length(order), 0)
@@ -91,6 +117,7 @@ pub fn Account.outstanding(self, order: Code) -> Meters {
 // What's still to be shipped, and has no rolls promised for it.
 pub fn Account.missing(self, order: Code) -> Meters {
   require @orders.has(order)
+  claim result == @uncovered(order)
 
   max(@outstanding(order) - @picked_length(order), 0)
 }
@@ -156,6 +183,11 @@ pub fn Account.add_pick(edit self, order: Code, free: Rolls) -> Rolls {
   }
 
   claim @missing(order) == max((old self).outstanding(order) - total_length(result), 0)
+  claim @uncovered(order) == max(
+    (old self).still_to_ship(order)
+      - length_of(free.entry_list().filter(entry => (old self).matches(entry.value))),
+    0,
+  )
   claim if @missing(order) > 0 {
     every code, roll in free { result.has(code) or not @matches(roll) }
   }

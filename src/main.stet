@@ -91,12 +91,20 @@ fn change<E>(file: Path, apply: readonly fn(edit Mill) -> Outcome fails E) -> Ou
 }
 
 fn pick(edit mill: Mill, order: Code) -> Outcome {
+  // The report ends with the exact missing length, and the exit code says whether there is one.
+  spec shortage = (old mill).shortage((old mill).account_of(order), order)
+  claim if succeeds {
+    result.exit == if shortage > 0 { :short } else { :done }
+  }
+
+  claim if succeeds and shortage > 0 { result.output.ends_with(reports.shortage_line(shortage)) }
+
   mill.pick(order)
   account = mill.account_of(order)
   list = reports.picking_list(account, order)
   missing = account.missing(order)
   if missing == 0 { return Outcome { output: list } }
-  Outcome { output: "{list}SHORT: {missing} m of matching cloth is missing.\n", exit: :short }
+  Outcome { output: list + reports.shortage_line(missing), exit: :short }
 }
 
 fn run(file: Path, command: Command) -> Outcome {

@@ -1,11 +1,13 @@
 // Everything that the mill has on record, and the changes that can be made to it.
+part mill_lemmas
+
 import json { Json }
 import time
 import unicode { name_key }
 import ./account { Account, Approval }
 import ./names { Code, Name }
 import ./refusal { Refusal }
-import ./rolls { Length, Roll, Rolls }
+import ./rolls { Length, Meters, Roll, Rolls, a_part_is_no_longer, length_of }
 
 // The delivery that has a roll, by its position in `accounts` and in that account's `deliveries`.
 pub data Holder { account: Size, delivery: Size }
@@ -181,7 +183,14 @@ pub fn Mill.account_for(self, customer: Name, shade: Name) -> read Account {
   @accounts[@find_account(customer, shade)]
 }
 
-pub fn Mill.account_of(self, order: Code) -> read Account { @accounts[@find_order(order)] }
+pub fn Mill.account_of(self, order: Code) -> read Account {
+  claim succeeds == any account in @accounts { account.orders.has(order) }
+  claim every account in @accounts {
+    if succeeds and account.orders.has(order) { identical(result, account) }
+  }
+
+  @accounts[@find_order(order)]
+}
 
 pub fn Mill.approve(edit self, approval: Approval) {
   if @accounts.any(account => account.approval.is_for(approval.customer, approval.shade)) {
@@ -204,6 +213,21 @@ pub fn Mill.add_order(edit self, order: Code, customer: Name, shade: Name, lengt
 
 pub fn Mill.account_with_pick(self, order: Code) -> read Account { @accounts[@find_pick(order)] }
 
+// All the matching cloth that an account's next delivery could have: the rolls that are free, and
+// those in its own pick.
+pub spec fn Mill.cloth_for(self, account: Account) -> [MapEntry<Code, Roll>] {
+  @rolls.entry_list().filter(
+    entry => account.matches(entry.value)
+      and (not @holders.has(entry.key)
+        or account.pick() is some(pick) and pick.rolls.has(entry.key))
+  )
+}
+
+// What's still to ship, less all the matching cloth that the order could have.
+pub spec fn Mill.shortage(self, account: Account, order: Code) -> Meters {
+  max(account.still_to_ship(order) - length_of(@cloth_for(account)), 0)
+}
+
 // Promises rolls to an order. One that's covered keeps its rolls, since its picking list may have
 // been printed. One that's short chooses afresh, since a new dye lot may cover all of it.
 pub fn Mill.pick(edit self, order: Code) {
@@ -212,15 +236,31 @@ pub fn Mill.pick(edit self, order: Code) {
     every code, roll in @rolls { @holders.has(code) or not @account_of(order).matches(roll) }
   }
 
+  // What the promised rolls leave uncovered is exactly the shortage.
+  claim if succeeds {
+    @account_of(order).uncovered(order) == (old self).shortage((old self).account_of(order), order)
+  }
+
+  // An open order can always be picked, unless another is picked for the same account.
+  claim succeeds == any account in old @accounts {
+    account.still_to_ship(order) > 0 and (account.pick() is none or account.pick()?.order == order)
+  }
+
   at = @find_open_order(order)
   if @accounts[at].pick() is some(pick) {
     // Whichever order ships first is the other's previous delivery, so only one can be picked.
     if pick.order != order { fail Refusal.another_is_picked(pick.order) }
+    proof a_pick_is_part_of_its_cloth(self, at)
     if @accounts[at].missing(order) == 0 { return }
+    spec before = self
     @drop_pick(at)
+    proof dropping_a_pick_keeps_the_shortage(before, self, at, order)
   }
 
   @add_pick(at, order)
+  prove @accounts[at].orders.has(order)
+  prove identical(@account_of(order), @accounts[at])
+  prove identical((old self).account_of(order), (old @accounts)[at])
 }
 
 fn Mill.add_pick(edit self, at: Size, order: Code) {
@@ -229,7 +269,14 @@ fn Mill.add_pick(edit self, at: Size, order: Code) {
     every code, roll in @rolls { @holders.has(code) or not @accounts[at].matches(roll) }
   }
 
+  claim @accounts[at].uncovered(order) == (old self).shortage((old @accounts)[at], order)
+
   free = @free_rolls()
+  proof with_no_pick_the_cloth_is_free(self, @accounts[at])
+  prove identical(
+    free.entry_list(),
+    @rolls.entry_list().filter(entry => not @holders.has(entry.key)),
+  )
   holder = Holder { account: at, delivery: @accounts[at].deliveries.size }
   chosen = @accounts[at].add_pick(order, free)
   hold(edit @holders, chosen, holder)
@@ -248,8 +295,23 @@ fn hold(edit holders: Map<Code, Holder>, rolls: Rolls, holder: Holder) {
   for code, _ in rolls { holders[code] = holder }
 }
 
+// Only this account's pick has gone, and its rolls are free again.
+spec fn drops_pick(before: Mill, after: Mill, at: Size) -> Bool {
+  at < before.accounts.size
+    and at < after.accounts.size
+    and before.accounts[at].pick() is some(pick)
+    and identical(after.rolls, before.rolls)
+    and after.accounts[at].approval == before.accounts[at].approval
+    and identical(after.accounts[at].orders, before.accounts[at].orders)
+    and identical(after.accounts[at].deliveries + [pick], before.accounts[at].deliveries)
+    and every code: Code {
+      after.holders.has(code) == (before.holders.has(code) and not pick.rolls.has(code))
+    }
+}
+
 fn Mill.drop_pick(edit self, at: Size) {
   require at < @accounts.size, @accounts[at].pick() is not none
+  claim drops_pick(old self, self, at)
 
   @accounts[at].drop_pick()
   dropped = Holder { account: at, delivery: @accounts[at].deliveries.size }

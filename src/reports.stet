@@ -4,7 +4,7 @@ import ./account { Account, Approval, Delivery }
 import ./color { difference, largest_difference }
 import ./mill { Mill }
 import ./names { Code }
-import ./rolls { Roll, Rolls, total_length }
+import ./rolls { Meters, Roll, Rolls, total_length }
 import ./stock { Outlook }
 
 fn fabric_cell(fabric: Code?) -> Text {
@@ -114,6 +114,10 @@ pub fn picking_list(account: Account, order: Code) -> Text {
   text.add(delivery_table(pick, account.approval, previous))
   text.add("\nPicked: {amount(pick.rolls)}. The order needs {wanted} m.\n")
   text + spread_line(pick, account.approval)
+}
+
+pub fn shortage_line(missing: Meters) -> Text {
+  "SHORT: {missing} m of matching cloth is missing.\n"
 }
 
 pub fn shipment_receipt(account: Account, order: Code) -> Text {

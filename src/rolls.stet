@@ -15,4 +15,23 @@ pub Roll is Json
 // Rolls by their codes.
 pub type Rolls = Map<Code, Roll>
 
-pub fn total_length(rolls: Rolls) -> Meters { rolls.values().sum(roll => roll.length) }
+// Claims add up lengths with this, so that a slip in the code's sums can't be in them too.
+pub spec fn length_of(rolls: [MapEntry<Code, Roll>]) -> Meters {
+  rolls.sum(entry => entry.value.length)
+}
+
+pub fn total_length(rolls: Rolls) -> Meters {
+  claim result == length_of(rolls.entry_list())
+
+  rolls.values().sum(roll => roll.length)
+}
+
+// Some of the rolls are never longer than all of them.
+pub proof fn a_part_is_no_longer(part: [MapEntry<Code, Roll>], whole: [MapEntry<Code, Roll>]) {
+  require part.all_distinct(entry => entry.key), every entry in part { whole.has(entry) }
+  claim length_of(part) <= length_of(whole)
+
+  if part.last() is some(last) and whole.find(last) is some(at) {
+    a_part_is_no_longer(part[..part.size - 1], whole.without(at))
+  }
+}
