@@ -4,7 +4,7 @@ part mill_lemmas
 import json { Json }
 import time
 import unicode { name_key }
-import ./account { Account, Approval }
+import ./account { Account, Approval, Order }
 import ./names { Code, Name }
 import ./refusal { Refusal }
 import ./rolls { Length, Meters, Roll, Rolls, a_part_is_no_longer, length_of }
@@ -26,6 +26,10 @@ pub type Mill {
   // An order's code is in one account.
   claim has_each_order_once(@accounts)
   claim every method { keeps_the_past(old self, self) }
+  // Only a change to a picked order can take its rolls away. Each of those leaves the others alone.
+  claim every pub method except [pick, release, ship, cancel] {
+    keeps_other_picks(old self, self, none)
+  }
 
 spec fn has_each_shade_once(accounts: [Account]) -> Bool {
   every at, account in accounts {
@@ -51,6 +55,15 @@ spec fn keeps_the_past(before: Mill, after: Mill) -> Bool {
         delivery.shipped is none
           or identical(after.accounts[at].deliveries.get(number), some(delivery))
       }
+  }
+}
+
+// Every order but this one still has the rolls that it was promised.
+spec fn keeps_other_picks(before: Mill, after: Mill, order: Code?) -> Bool {
+  every at, account in before.accounts {
+    if account.pick() is some(pick) and pick.order != order {
+      at < after.accounts.size and identical(after.accounts[at].pick(), some(pick))
+    }
   }
 }
 
@@ -184,7 +197,7 @@ pub fn Mill.account_for(self, customer: Name, shade: Name) -> read Account {
 }
 
 pub fn Mill.account_of(self, order: Code) -> read Account {
-  claim succeeds == any account in @accounts { account.orders.has(order) }
+  claim succeeds == @has_order(order)
   claim every account in @accounts {
     if succeeds and account.orders.has(order) { identical(result, account) }
   }
@@ -192,7 +205,19 @@ pub fn Mill.account_of(self, order: Code) -> read Account {
   @accounts[@find_order(order)]
 }
 
+spec fn Mill.has_approval(self, customer: Name, shade: Name) -> Bool {
+  any account in @accounts { account.approval.is_for(customer, shade) }
+}
+
+spec fn Mill.has_order(self, order: Code) -> Bool {
+  any account in @accounts { account.orders.has(order) }
+}
+
 pub fn Mill.approve(edit self, approval: Approval) {
+  // A customer can approve any number of shades, and each of them once.
+  claim fails == (old self).has_approval(approval.customer, approval.shade)
+  claim if succeeds { @accounts.last()?.approval == approval }
+
   if @accounts.any(account => account.approval.is_for(approval.customer, approval.shade)) {
     fail Refusal.approval_exists(approval.customer, approval.shade)
   }
@@ -206,6 +231,16 @@ pub fn Mill.correct_approval(edit self, approval: Approval) {
 }
 
 pub fn Mill.add_order(edit self, order: Code, customer: Name, shade: Name, length: Length) {
+  // An order needs an approved sample and a code that no customer's order has, and nothing else.
+  claim succeeds == ((old self).has_approval(customer, shade) and not (old self).has_order(order))
+
+  // It goes to the account for that customer's shade.
+  claim every account in @accounts {
+    if succeeds and account.approval.is_for(customer, shade) {
+      account.orders.get(order) == Order { length }
+    }
+  }
+
   if @accounts.any(account => account.orders.has(order)) { fail Refusal.order_exists(order) }
   at = @find_account(customer, shade)
   @accounts[at].add_order(order, length)
@@ -245,6 +280,8 @@ pub fn Mill.pick(edit self, order: Code) {
   claim succeeds == any account in old @accounts {
     account.still_to_ship(order) > 0 and (account.pick() is none or account.pick()?.order == order)
   }
+
+  claim keeps_other_picks(old self, self, order)
 
   at = @find_open_order(order)
   if @accounts[at].pick() is some(pick) {
@@ -326,11 +363,32 @@ fn Mill.drop_pick(edit self, at: Size) {
 }
 
 // Frees the rolls that were picked for an order, which stays open.
-pub fn Mill.release(edit self, order: Code) { @drop_pick(@find_pick(order)) }
+pub fn Mill.release(edit self, order: Code) {
+  claim keeps_other_picks(old self, self, order)
+
+  @drop_pick(@find_pick(order))
+}
 
 // Confirms that an order's pick has left. After a partial shipment, the rest of the order stays
 // open.
 pub fn Mill.ship(edit self, order: Code, date: time.Date, may_be_partial: Bool) {
+  // A picked order can ship if it's covered. One that's short ships only on purpose.
+  claim succeeds == any account in old @accounts {
+    account.still_to_ship(order) > 0
+      and account.pick()?.order == order
+      and (may_be_partial or account.uncovered(order) == 0)
+  }
+
+  // The rolls that were picked become the shipment that the next delivery has to match.
+  claim every at, account in old @accounts {
+    if succeeds and account.orders.has(order) {
+      identical(@accounts[at].last_shipment()?.rolls, account.pick()?.rolls)
+        and @accounts[at].last_shipment()?.shipped == date
+    }
+  }
+
+  claim keeps_other_picks(old self, self, order)
+
   at = @find_pick(order)
   missing = @accounts[at].missing(order)
   if missing > 0 and not may_be_partial { fail Refusal.order_is_short(order, missing) }
@@ -338,6 +396,8 @@ pub fn Mill.ship(edit self, order: Code, date: time.Date, may_be_partial: Bool) 
 }
 
 pub fn Mill.cancel(edit self, order: Code) {
+  claim keeps_other_picks(old self, self, order)
+
   at = @find_open_order(order)
   if @accounts[at].pick()?.order == order { @drop_pick(at) }
   @accounts[at].cancel(order)
