@@ -55,6 +55,15 @@ pub fn difference(first: Color, second: Color) -> Reading {
 // Returns the largest difference from one of `firsts` to one of `seconds`, or none if either is
 // empty.
 pub fn largest_difference(firsts: [Color], seconds: [Color]) -> Reading? {
+  claim (result is none) == (firsts.is_empty() or seconds.is_empty())
+  claim every tolerance: Tolerance {
+    if result is some(largest) {
+      (largest <= tolerance) == every first in firsts {
+        every second in seconds { is_within(first, second, tolerance) }
+      }
+    }
+  }
+
   firsts
     .filter_map(first => {
       furthest = try seconds.max_by(second => squared_difference(first, second))

@@ -107,6 +107,23 @@ test "a sample can be corrected only on purpose, and before it's ordered" with s
   })
 }
 
+test "a customer has an account for each shade, and an order's code is used once" with scenarios {
+  with_shade(() => {
+    given([
+      approve_navy,
+      "approve Acme red 40 0 0 --tolerance 1",
+      "approve Brook navy 50 0 0 --tolerance 1",
+    ])
+    given(["add-roll R1 50 0.6 0 50", "order A1 Acme navy 50", "pick A1", "ship A1"])
+    for account in ["Acme red", "Brook navy"] {
+      expect_refusal("order A1 {account} 5", "order A1 has been entered already")
+    }
+
+    given(["add-roll R2 40 0 0 50", "order A2 Acme red 50"])
+    expect run_command("pick A2").stdout.contains("This is the first delivery.")
+  })
+}
+
 test "an order is picked, printed again and released" with scenarios {
   with_shade(() => {
     given([
@@ -213,6 +230,48 @@ test "shipments are saved, and the next pick is measured against the last" with 
     for command in ["pick", "list", "ship", "release", "cancel"] {
       expect_refusal("{command} A1", "order A1 has been shipped or canceled")
     }
+  })
+}
+
+test "there's no caution for rolls that differ by exactly the tolerance" with scenarios {
+  with_shade(() => {
+    (b, line) = each(
+      ("0", "These rolls differ from one another by up to 1.00."),
+      (
+        "0.01",
+        "CAUTION: these rolls differ from one another by up to 1.01, which is beyond the tolerance.",
+      ),
+    )
+    given([
+      approve_navy,
+      "add-roll R1 50.5 0 0 50",
+      "add-roll R2 49.5 0 {b} 50",
+      "order A1 Acme navy 100",
+    ])
+    expect run_command("pick A1").stdout.lines().last() == line
+  })
+}
+
+test "each delivery is measured from the furthest roll of the one just before it" with scenarios {
+  with_shade(() => {
+    date = time.date(Clock.now())
+    given([approve_navy])
+    given(["add-roll R1 50 0.1 0 10", "add-roll R2 50 0.8 0 10", "add-roll R3 50 0.2 0 10"])
+    given(["order A1 Acme navy 30", "pick A1", "ship A1"])
+    given(["add-roll R4 50 0 0 10", "order A2 Acme navy 10"])
+    expect run_command("pick A2").stdout
+      .contains("R4    50.00  0.00  0.00   10.00         0.00           0.80\n")
+    given(["ship A2", "add-roll R5 50 -0.3 0 10", "order A3 Acme navy 10", "pick A3", "ship A3"])
+    expect run_command("history Acme navy").stdout.ends_with("""
+      {date}, order A2: 1 roll, 10.00 m
+      Roll     L*    a*    b*  Meters  From sample  From previous
+      R4    50.00  0.00  0.00   10.00         0.00           0.80
+
+      {date}, order A3: 1 roll, 10.00 m
+      Roll     L*     a*    b*  Meters  From sample  From previous
+      R5    50.00  -0.30  0.00   10.00         0.30           0.30
+
+      """)
   })
 }
 

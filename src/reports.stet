@@ -1,7 +1,7 @@
 // The text that the commands print.
 import unicode
 import ./account { Account, Approval, Delivery }
-import ./color { difference, largest_difference }
+import ./color { difference, is_within, largest_difference }
 import ./mill { Mill }
 import ./names { Code }
 import ./rolls { Meters, Roll, Rolls, total_length }
@@ -90,6 +90,11 @@ fn delivery_table(delivery: Delivery, approval: Approval, previous: read Deliver
 }
 
 fn spread_line(pick: Delivery, approval: Approval) -> Text {
+  // There's a caution just when two of the rolls are further apart than the tolerance.
+  claim result.starts_with("CAUTION") == any _, first in pick.rolls {
+    any _, second in pick.rolls { not is_within(first.color, second.color, approval.tolerance) }
+  }
+
   if pick.rolls.size == 1 { return "" }
   colors = pick.colors()
   spread = largest_difference(colors, colors) else panic("a pick has rolls")
