@@ -11,35 +11,74 @@ import ./names { Code }
 import ./refusal { Refusal }
 import ./rolls { Meters, Roll }
 
-// Colors are in hundredths, and lengths in whole meters.
+// Colors and lengths are in hundredths. A roll's code is its position, and an order's is a number.
 data Point { l: Int, a: Int, b: Int }
-type Place = free | promised(Int) | shipped(Int)
-data ModelRoll { point: Point, meters: Int, place: Place = :free }
-data ModelOrder { customer: Int, outstanding: Int }
-data Customer { sample: Point, tolerance: Int, last_received: List<Point> = [] }
-data Model { customers: List<Customer>, rolls: List<ModelRoll> = [], orders: List<ModelOrder> = [] }
+type Place = free | promised(order: Int) | shipped | removed
+data ModelRoll { fabric: Code?, point: Point, length: Int, place: Place = :free }
 
-fn is_near(p: Point, q: Point, tolerance: Int) -> Bool {
-  (p.l - q.l).pow(2) + (p.a - q.a).pow(2) + (p.b - q.b).pow(2) <= tolerance.pow(2)
+// One customer's one shade.
+type Buyer = acme_navy | acme_red | brook_navy | brook_red
+data Sample { fabric: Code?, point: Point, tolerance: Int }
+data ModelOrder { code: Int, buyer: Buyer, length: Int, outstanding: Int }
+data Shipment { order: Int, buyer: Buyer, rolls: List<Int> }
+
+data Model {
+  samples: Map<Buyer, Sample> = Map(),
+  rolls: List<ModelRoll> = [],
+  orders: List<ModelOrder> = [],
+  shipments: List<Shipment> = [],
+  next_code: Int = 0,
 }
 
-fn Customer.likes(self, point: Point) -> Bool {
-  is_near(point, @sample, @tolerance)
-    and @last_received.all(last => is_near(point, last, @tolerance))
+fn Buyer.names(self) -> (Text, Text) {
+  match self {
+    :acme_navy => ("Acme", "navy")
+    :acme_red => ("Acme", "red")
+    :brook_navy => ("Brook", "navy")
+    :brook_red => ("Brook", "red")
+  }
+}
+
+fn squared_distance(p: Point, q: Point) -> Int {
+  (p.l - q.l).pow(2) + (p.a - q.a).pow(2) + (p.b - q.b).pow(2)
 }
 
 fn Point.color(self) -> Color {
   Color { l: Reading.units(@l), a: Reading.units(@a), b: Reading.units(@b) }
 }
 
-fn Model.promised_meters(self, order: Int) -> Int {
-  @rolls.filter(roll => roll.place == :promised(order)).sum(roll => roll.meters)
+fn code_of(number: Int) -> Code { Code("{number}") }
+
+fn Model.order(self, code: Int) -> ModelOrder? { @orders.first_where(order => order.code == code) }
+
+fn Model.rolls_at(self, place: Place) -> List<Int> {
+  List.filled_by(@rolls.size, at => at).filter(at => @rolls[at].place == place)
 }
 
-fn Model.move_rolls(edit self, order: Int, to: Place) {
-  for edit roll in @rolls {
-    if roll.place == :promised(order) { roll.place = to }
-  }
+fn Model.length_of(self, rolls: [Int]) -> Int { rolls.sum(at => @rolls[at].length) }
+
+fn Model.promised_length(self, code: Int) -> Int { @length_of(@rolls_at(:promised(code))) }
+
+fn Model.picked_order(self, buyer: Buyer) -> ModelOrder? {
+  @orders.first_where(order => order.buyer == buyer and @promised_length(order.code) > 0)
+}
+
+fn Model.last_received(self, buyer: Buyer) -> List<Int> {
+  @shipments.last_where(shipment => shipment.buyer == buyer)?.rolls else []
+}
+
+// Returns the free rolls that are close enough to the buyer's sample and to each of `previous`.
+fn Model.matching(self, buyer: Buyer, previous: [Int]) -> List<Int> {
+  sample = @samples[buyer]
+  points = previous.map(at => @rolls[at].point) + [sample.point]
+  @rolls_at(:free).filter(
+    at => @rolls[at].fabric == sample.fabric
+      and points.all(point => squared_distance(@rolls[at].point, point) <= sample.tolerance.pow(2))
+  )
+}
+
+fn Model.move_rolls(edit self, code: Int, to: Place) {
+  for at in @rolls_at(:promised(code)) { @rolls[at].place = to }
 }
 
 fn is_allowed(action: fn() fails Refusal) -> Bool {
@@ -47,113 +86,183 @@ fn is_allowed(action: fn() fails Refusal) -> Bool {
   true
 }
 
-fn pick(edit mill: Mill, edit model: Model, order: Int) {
-  ModelOrder { customer, outstanding } = model.orders[order]
-  must_wait = model.rolls.any(
-    roll => roll.place is :promised(other)
-      and other != order
-      and model.orders[other].customer == customer
-  )
-  may_pick = outstanding > 0 and not must_wait
-  expect is_allowed(() => mill.pick(Code("{order}"))) == may_pick
-  if not may_pick or model.promised_meters(order) >= outstanding { return }
+fn one_of<T: Copy>(choices: [T], edit rng: random.Rng) -> T { choices[rng.below(choices.size)] }
 
-  model.move_rolls(order, :free)
-  available = model.rolls
-    .filter(roll => roll.place == :free and model.customers[customer].likes(roll.point))
-    .sum(roll => roll.meters)
-  account = mill.account_of(Code("{order}"))
-  expect account.missing(Code("{order}")) == Meters(max(outstanding - available, 0))
+// On this grid, many differences are exactly at a tolerance.
+fn some_point(edit rng: random.Rng) -> Point {
+  Point { l: 4960 + 20 * rng.below(5), a: 20 * rng.below(11) - 100, b: 20 * rng.below(3) }
+}
+
+fn some_fabric(edit rng: random.Rng) -> Code? {
+  match rng.below(8) {
+    0..=4 => none
+    5 | 6 => Code("TWILL")
+    else => Code("SATIN")
+  }
+}
+
+// Many totals cover an order exactly, or miss it by a centimeter.
+fn some_length(fives: Int, edit rng: random.Rng) -> Int {
+  500 * fives + one_of([0, 0, 0, 1, -1, 25], edit rng)
+}
+
+fn some_spelling(name: Text, edit rng: random.Rng) -> Text {
+  one_of([name, name.upper_ascii(), " {name.lower_ascii()} "], edit rng)
+}
+
+fn add_roll(edit mill: Mill, edit model: Model, edit rng: random.Rng) {
+  at = if rng.below(10) == 0 { rng.below(model.rolls.size + 1) } else { model.rolls.size }
+  roll = ModelRoll {
+    fabric: some_fabric(edit rng),
+    point: some_point(edit rng),
+    length: some_length(2 + rng.below(5), edit rng),
+  }
+
+  entered = Roll {
+    fabric: roll.fabric,
+    color: roll.point.color(),
+    length: Meters.units(roll.length),
+  }
+
+  is_unused = at == model.rolls.size or model.rolls[at].place == :removed
+  expect is_allowed(() => mill.add_roll(code_of(at), entered)) == is_unused
+  if at == model.rolls.size { model.rolls.push(roll) } else if is_unused { model.rolls[at] = roll }
+}
+
+fn remove_roll(edit mill: Mill, edit model: Model, at: Int) {
+  is_free = model.rolls.get(at)?.place == :free
+  expect is_allowed(() => mill.remove_roll(code_of(at))) == is_free
+  if is_free { model.rolls[at].place = :removed }
+}
+
+fn approve(edit mill: Mill, edit model: Model, edit rng: random.Rng, is_correction: Bool) {
+  buyer = one_of(Buyer.all, edit rng)
+  (customer, shade) = buyer.names()
+  sample = Sample {
+    fabric: some_fabric(edit rng),
+    point: Point { l: 5000, a: 40 * rng.below(2), b: 20 * rng.below(2) },
+    tolerance: one_of([100, 100, 60], edit rng),
+  }
+
+  approval = Approval {
+    customer: some_spelling(customer, edit rng),
+    shade: some_spelling(shade, edit rng),
+    fabric: sample.fabric,
+    sample: sample.point.color(),
+    tolerance: Reading.units(sample.tolerance),
+  }
+
+  may_approve = model.samples.has(buyer) == is_correction
+    and not model.orders.any(order => order.buyer == buyer)
+  expect may_approve == is_allowed(() => if is_correction {
+    mill.correct_approval(approval)
+  } else {
+    mill.approve(approval)
+  })
+
+  if may_approve { model.samples[buyer] = sample }
+}
+
+fn add_order(edit mill: Mill, edit model: Model, edit rng: random.Rng) {
+  code = if rng.below(4) == 0 { rng.below(model.next_code + 1) } else { model.next_code }
+  buyer = one_of(Buyer.all, edit rng)
+  (customer, shade) = buyer.names()
+  (typed_customer, typed_shade) =
+    (some_spelling(customer, edit rng), some_spelling(shade, edit rng))
+  length = some_length(1 + rng.below(16), edit rng)
+  may_order = model.samples.has(buyer) and model.order(code) is none
+  expect may_order == is_allowed(
+    () => mill.add_order(code_of(code), typed_customer, typed_shade, Meters.units(length))
+  )
+  if not may_order { return }
+
+  model.orders.push(ModelOrder { code, buyer, length, outstanding: length })
+  model.next_code = max(model.next_code, code + 1)
+}
+
+fn pick(edit mill: Mill, edit model: Model, code: Int) {
+  was_allowed = is_allowed(() => mill.pick(code_of(code)))
+  expect was_allowed
+    == (model.order(code) is some(order)
+      and order.outstanding > 0
+      and (model.picked_order(order.buyer)?.code else code) == code)
+  ModelOrder { buyer, outstanding, .. } = model.order(code) else return
+  if not was_allowed or model.promised_length(code) >= outstanding { return }
+
+  model.move_rolls(code, :free)
+  matching = model.matching(buyer, model.last_received(buyer))
+  available = model.length_of(matching)
+  account = mill.account_of(code_of(code))
+  expect account.missing(code_of(code)).units == max(outstanding - available, 0)
 
   for at, edit roll in model.rolls {
-    if account.pick() is some(chosen) and chosen.rolls.has(Code("{at}")) {
-      expect roll.place == :free and model.customers[customer].likes(roll.point)
-      roll.place = :promised(order)
+    if account.pick() is some(chosen) and chosen.rolls.has(code_of(at)) {
+      expect matching.has(at)
+      roll.place = :promised(code)
     }
   }
 
-  expect min(model.promised_meters(order), outstanding) == min(available, outstanding)
+  expect min(model.promised_length(code), outstanding) == min(available, outstanding)
 }
 
-fn ship(edit mill: Mill, edit model: Model, order: Int, partial: Bool) {
-  meters = model.promised_meters(order)
-  may_ship = meters > 0 and (partial or meters >= model.orders[order].outstanding)
-  expect is_allowed(() => mill.ship(Code("{order}"), time.date(Moment.epoch()), partial))
-    == may_ship
+fn ship(edit mill: Mill, edit model: Model, code: Int, partial: Bool) {
+  length = model.promised_length(code)
+  may_ship =
+    length > 0 and model.order(code) is some(order) and (partial or length >= order.outstanding)
+  expect is_allowed(() => mill.ship(code_of(code), time.date(Moment.epoch()), partial)) == may_ship
   if not may_ship { return }
 
-  model.customers[model.orders[order].customer].last_received =
-    model.rolls.filter(roll => roll.place == :promised(order)).map(roll => roll.point)
-  model.orders[order].outstanding = max(model.orders[order].outstanding - meters, 0)
-  model.move_rolls(order, :shipped(order))
+  edit shipped = model.orders.first_where(each => each.code == code) else panic("it has rolls")
+  shipped.outstanding = max(shipped.outstanding - length, 0)
+  buyer = shipped.buyer
+  model.shipments.push(Shipment { order: code, buyer, rolls: model.rolls_at(:promised(code)) })
+  model.move_rolls(code, :shipped)
+}
+
+fn release(edit mill: Mill, edit model: Model, code: Int) {
+  expect is_allowed(() => mill.release(code_of(code))) == (model.promised_length(code) > 0)
+  model.move_rolls(code, :free)
+}
+
+fn cancel(edit mill: Mill, edit model: Model, code: Int) {
+  is_open = model.order(code) is some(order) and order.outstanding > 0
+  expect is_allowed(() => mill.cancel(code_of(code))) == is_open
+  model.move_rolls(code, :free)
+  for edit each in model.orders {
+    if each.code == code { each.outstanding = 0 }
+  }
+
+  if not model.shipments.any(shipment => shipment.order == code) {
+    model.orders.retain(each => each.code != code)
+  }
 }
 
 fn take_step(edit mill: Mill, edit model: Model, edit rng: random.Rng) {
-  kind = rng.below(14)
-  if kind < 4 {
-    // On this grid, many differences are exactly at a tolerance.
-    point = Point { l: 4960 + 20 * rng.below(5), a: 20 * rng.below(11) - 100, b: 20 * rng.below(3) }
-    meters = 10 + 5 * rng.below(5)
-    mill.add_roll(Code("{model.rolls.size}"), Roll {
-      fabric: none,
-      color: point.color(),
-      length: Meters(meters),
-    })
-
-    return model.rolls.push(ModelRoll { point, meters })
+  open = model.orders.filter(order => order.outstanding > 0)
+  code = if open.is_empty() or rng.below(6) == 0 {
+    rng.below(model.next_code + 1)
+  } else {
+    one_of(open, edit rng).code
   }
 
-  if kind == 4 or model.orders.is_empty() {
-    order = ModelOrder { customer: rng.below(2), outstanding: 5 + 5 * rng.below(16) }
-    mill.add_order(
-      Code("{model.orders.size}"),
-      "{order.customer}",
-      "navy",
-      Meters(order.outstanding),
-    )
-    return model.orders.push(order)
-  }
-
-  order = model.orders.size - 1 - rng.below(min(model.orders.size, 4))
-  match kind {
-    5..=8 => pick(edit mill, edit model, order)
-    9..=11 => ship(edit mill, edit model, order, partial: kind > 9)
-    12 => {
-      expect is_allowed(() => mill.release(Code("{order}"))) == (model.promised_meters(order) > 0)
-      model.move_rolls(order, :free)
-    }
-    else => {
-      expect is_allowed(() => mill.cancel(Code("{order}"))) == (model.orders[order].outstanding > 0)
-      model.move_rolls(order, :free)
-      model.orders[order].outstanding = 0
-    }
+  match if model.samples.is_empty() { 0 } else { rng.below(40) } {
+    0 | 1 => approve(edit mill, edit model, edit rng, is_correction: false)
+    2 => approve(edit mill, edit model, edit rng, is_correction: true)
+    3..=15 => add_roll(edit mill, edit model, edit rng)
+    16 => remove_roll(edit mill, edit model, rng.below(model.rolls.size + 1))
+    17..=20 => add_order(edit mill, edit model, edit rng)
+    21..=29 => pick(edit mill, edit model, code)
+    30..=37 => ship(edit mill, edit model, code, partial: rng.below(3) > 0)
+    38 => release(edit mill, edit model, code)
+    else => cancel(edit mill, edit model, code)
   }
 }
 
 test "a mill agrees with the plain model, and its records read back" (seed: u32) {
-  var model = Model {
-    customers: [
-      Customer { sample: Point { l: 5000, a: 0, b: 0 }, tolerance: 100 },
-      Customer { sample: Point { l: 5000, a: 40, b: 20 }, tolerance: 60 },
-    ],
-  }
-
-  var mill = Mill.new(), rng = random.new(seed)
-  for at, customer in model.customers {
-    tolerance = Reading.units(customer.tolerance)
-    mill.approve(Approval {
-      customer: "{at}",
-      shade: "navy",
-      fabric: none,
-      sample: customer.sample.color(),
-      tolerance,
-    })
-  }
-
-  for _ in 0..150 {
+  var mill = Mill.new(), model = Model {}, rng = random.new(seed)
+  for _ in 0..300 {
     take_step(edit mill, edit model, edit rng)
-    free = mill.free_rolls()
-    for at, roll in model.rolls { expect free.has(Code("{at}")) == (roll.place == :free) }
+    expect Set.of(mill.free_rolls().keys()) == Set.of(model.rolls_at(:free).map(at => code_of(at)))
   }
 
   expect json.encode(json.decode_saved<Mill>(json.encode(mill))) == json.encode(mill)
