@@ -9,7 +9,9 @@ import ./color { Color, Reading }
 import ./mill { Mill }
 import ./names { Code }
 import ./refusal { Refusal }
+import ./reports
 import ./rolls { Meters, Roll }
+import ./stock
 
 // Colors and lengths are in hundredths. A roll's code is its position, and an order's is a number.
 data Point { l: Int, a: Int, b: Int }
@@ -79,6 +81,72 @@ fn Model.matching(self, buyer: Buyer, previous: [Int]) -> List<Int> {
 
 fn Model.move_rolls(edit self, code: Int, to: Place) {
   for at in @rolls_at(:promised(code)) { @rolls[at].place = to }
+}
+
+fn Model.to_pick(self, order: ModelOrder) -> Int {
+  max(order.outstanding - @promised_length(order.code), 0)
+}
+
+// What a buyer's next delivery could be made from, for the stock figures.
+fn Model.stock_for(self, buyer: Buyer) -> Int {
+  picked = @picked_order(buyer) else return @length_of(@matching(buyer, @last_received(buyer)))
+  var previous = @rolls_at(:promised(picked.code))
+  if @to_pick(picked) > 0 { previous += @last_received(buyer) }
+  @length_of(@matching(buyer, previous))
+}
+
+fn hundredths(number: Int) -> Text {
+  "{if number < 0 { "-" } else { "" }}{number.abs() / 100}.{(number.abs() % 100).zero_pad(2)}"
+}
+
+// The examples in main.tests check the layout, and how names are spelled.
+fn plain_lines(text: Str) -> List<Text> {
+  text.lines().map(line => line.lower_ascii().words().list().join(" ")).filter(line => line != "")
+}
+
+fn expect_stock(mill: Mill, model: Model) {
+  var rows = "Customer Shade Matching To pick Usual order Low by\n", warnings = ""
+  for buyer, _ in model.samples {
+    (customer, shade) = buyer.names()
+    orders = model.orders.filter(order => order.buyer == buyer)
+    matching = model.stock_for(buyer)
+    to_pick = orders.sum(order => model.to_pick(order))
+    rows.add("{customer} {shade} {hundredths(matching)} {hundredths(to_pick)} ")
+    if orders.size < 2 {
+      rows.add("- -\n")
+      continue
+    }
+
+    usual = orders.last_items(3).map(order => order.length).max() else panic("there are two")
+    low_by = to_pick + usual - matching
+    rows.add("{hundredths(usual)} {if low_by > 0 { hundredths(low_by) } else { "-" }}\n")
+    if low_by > 0 {
+      warnings.add(
+        "warning: {shade} for {customer} is running out. {hundredths(matching)} m matches, "
+      )
+      warnings.add(
+        "which is {hundredths(low_by)} m too little for their open orders and one more.\n"
+      )
+    }
+  }
+
+  outlooks = stock.outlooks(mill)
+  expect plain_lines(reports.stock_table(outlooks)) == plain_lines(rows)
+  expect plain_lines(reports.stock_warnings(outlooks).join("\n")) == plain_lines(warnings)
+}
+
+fn expect_open_orders(mill: Mill, model: Model) {
+  var rows = List<Text>()
+  for buyer, _ in model.samples {
+    (customer, shade) = buyer.names()
+    for order in model.orders.filter(each => each.buyer == buyer and each.outstanding > 0) {
+      shipped = order.length - order.outstanding
+      lengths = [order.length, shipped, model.promised_length(order.code), model.to_pick(order)]
+      rows.push("{order.code} {customer} {shade} {lengths.map(each => hundredths(each)).join(" ")}")
+    }
+  }
+
+  expect plain_lines(reports.open_orders(mill))[1..] == plain_lines(rows.join("\n"))
 }
 
 fn is_allowed(action: fn() fails Refusal) -> Bool {
@@ -263,6 +331,8 @@ test "a mill agrees with the plain model, and its records read back" (seed: u32)
   for _ in 0..300 {
     take_step(edit mill, edit model, edit rng)
     expect Set.of(mill.free_rolls().keys()) == Set.of(model.rolls_at(:free).map(at => code_of(at)))
+    expect_stock(mill, model)
+    expect_open_orders(mill, model)
   }
 
   expect json.encode(json.decode_saved<Mill>(json.encode(mill))) == json.encode(mill)
