@@ -20,9 +20,9 @@ data ModelRoll { fabric: Code?, point: Point, length: Int, place: Place = :free 
 
 // One customer's one shade.
 type Buyer = acme_navy | acme_red | brook_navy | brook_red
-data Sample { fabric: Code?, point: Point, tolerance: Int }
+data Sample { customer: Text, shade: Text, fabric: Code?, point: Point, tolerance: Int }
 data ModelOrder { code: Int, buyer: Buyer, length: Int, outstanding: Int }
-data Shipment { order: Int, buyer: Buyer, rolls: List<Int> }
+data Shipment { order: Int, buyer: Buyer, rolls: List<Int>, date: time.Date }
 
 data Model {
   samples: Map<Buyer, Sample> = Map(),
@@ -149,6 +149,91 @@ fn expect_open_orders(mill: Mill, model: Model) {
   expect plain_lines(reports.open_orders(mill))[1..] == plain_lines(rows.join("\n"))
 }
 
+// Returns the least distance that each of `firsts` is within, from each of `seconds`.
+fn furthest(firsts: [Point], seconds: [Point]) -> Int {
+  var distance = 0
+  for first in firsts {
+    for second in seconds {
+      while distance * distance < squared_distance(first, second) { distance += 1 }
+    }
+  }
+
+  distance
+}
+
+fn Model.points(self, rolls: [Int]) -> List<Point> { rolls.map(at => @rolls[at].point) }
+
+fn Model.amount(self, rolls: [Int]) -> Text {
+  "{rolls.size} {if rolls.size == 1 { "roll" } else { "rolls" }}, {hundredths(@length_of(rolls))} m"
+}
+
+fn Model.roll_table(self, buyer: Buyer, rolls: [Int], previous: [Int]) -> Text {
+  var rows = "Roll L* a* b* Meters From sample From previous\n"
+  for at in rolls.sorted_by(at => "{at}") {
+    ModelRoll { point, length, .. } = @rolls[at]
+    numbers = [point.l, point.a, point.b, length, furthest([point], [@samples[buyer].point])]
+    from_previous = if previous.is_empty() {
+      "-"
+    } else {
+      hundredths(furthest([point], @points(previous)))
+    }
+
+    rows.add("{at} {numbers.map(number => hundredths(number)).join(" ")} {from_previous}\n")
+  }
+
+  rows
+}
+
+fn Model.approval_line(self, buyer: Buyer) -> Text {
+  Sample { customer, shade, fabric, point, tolerance } = @samples[buyer]
+  cloth = if fabric is some(code) { " in {code}" } else { "" }
+  color = "L* {hundredths(point.l)}, a* {hundredths(point.a)}, b* {hundredths(point.b)}"
+  "{customer} approved {shade}{cloth}: {color}, within {hundredths(tolerance)}.\n"
+}
+
+fn expect_picking_list(mill: Mill, model: Model, code: Int) {
+  ModelOrder { buyer, outstanding, .. } = model.order(code) else panic("it was just picked")
+  var list = "Picking list for order {code}\n{model.approval_line(buyer)}"
+  list.add(match model.shipments.last_where(shipment => shipment.buyer == buyer) {
+    some(last) => "The previous delivery was on {last.date}, for order {last.order}.\n"
+    none => "This is the first delivery.\n"
+  })
+
+  rolls = model.rolls_at(:promised(code))
+  if rolls.is_empty() {
+    list.add("No free roll matches.")
+  } else {
+    list.add(
+      "{model.roll_table(buyer, rolls, model.last_received(buyer))}Picked: {model.amount(rolls)}."
+    )
+  }
+
+  list.add(" The order needs {hundredths(outstanding)} m.\n")
+  spread = furthest(model.points(rolls), model.points(rolls))
+  sentence = "these rolls differ from one another by up to {hundredths(spread)}"
+  if spread > model.samples[buyer].tolerance {
+    list.add("CAUTION: {sentence}, which is beyond the tolerance.")
+  } else if rolls.size > 1 {
+    list.add("{sentence}.")
+  }
+
+  printed = reports.picking_list(mill.account_of(code_of(code)), code_of(code))
+  expect plain_lines(printed) == plain_lines(list)
+}
+
+fn expect_history(mill: Mill, model: Model, buyer: Buyer) {
+  var history = model.approval_line(buyer), previous = List<Int>()
+  for shipment in model.shipments.filter(each => each.buyer == buyer) {
+    history.add("{shipment.date}, order {shipment.order}: {model.amount(shipment.rolls)}\n")
+    history.add(model.roll_table(buyer, shipment.rolls, previous))
+    previous = shipment.rolls
+  }
+
+  if previous.is_empty() { history.add("Nothing has been shipped yet.") }
+  (customer, shade) = buyer.names()
+  expect plain_lines(reports.history(mill.account_for(customer, shade))) == plain_lines(history)
+}
+
 fn is_allowed(action: fn() fails Refusal) -> Bool {
   action() catch _ { return false }
   true
@@ -207,14 +292,16 @@ fn approve(edit mill: Mill, edit model: Model, edit rng: random.Rng, is_correcti
   buyer = one_of(Buyer.all, edit rng)
   (customer, shade) = buyer.names()
   sample = Sample {
+    customer: some_spelling(customer, edit rng),
+    shade: some_spelling(shade, edit rng),
     fabric: some_fabric(edit rng),
     point: Point { l: 5000, a: 40 * rng.below(2), b: 20 * rng.below(2) },
     tolerance: one_of([100, 100, 60], edit rng),
   }
 
   approval = Approval {
-    customer: some_spelling(customer, edit rng),
-    shade: some_spelling(shade, edit rng),
+    customer: sample.customer,
+    shade: sample.shade,
     fabric: sample.fabric,
     sample: sample.point.color(),
     tolerance: Reading.units(sample.tolerance),
@@ -271,19 +358,27 @@ fn pick(edit mill: Mill, edit model: Model, code: Int) {
   }
 
   expect min(model.promised_length(code), outstanding) == min(available, outstanding)
+  expect_picking_list(mill, model, code)
 }
 
 fn ship(edit mill: Mill, edit model: Model, code: Int, partial: Bool) {
   length = model.promised_length(code)
   may_ship =
     length > 0 and model.order(code) is some(order) and (partial or length >= order.outstanding)
-  expect is_allowed(() => mill.ship(code_of(code), time.date(Moment.epoch()), partial)) == may_ship
+  date = time.date(Moment.epoch() + 24h * model.shipments.size)
+  expect is_allowed(() => mill.ship(code_of(code), date, partial)) == may_ship
   if not may_ship { return }
 
   edit shipped = model.orders.first_where(each => each.code == code) else panic("it has rolls")
   shipped.outstanding = max(shipped.outstanding - length, 0)
   buyer = shipped.buyer
-  model.shipments.push(Shipment { order: code, buyer, rolls: model.rolls_at(:promised(code)) })
+  model.shipments.push(Shipment {
+    order: code,
+    buyer,
+    rolls: model.rolls_at(:promised(code)),
+    date,
+  })
+
   model.move_rolls(code, :shipped)
 }
 
@@ -335,5 +430,6 @@ test "a mill agrees with the plain model, and its records read back" (seed: u32)
     expect_open_orders(mill, model)
   }
 
+  for buyer, _ in model.samples { expect_history(mill, model, buyer) }
   expect json.encode(json.decode_saved<Mill>(json.encode(mill))) == json.encode(mill)
 }
