@@ -107,6 +107,22 @@ test "a sample can be corrected only on purpose, and before it's ordered" with s
   })
 }
 
+test "a correction replaces all of the sample" with scenarios {
+  with_shade(() => {
+    given([
+      approve_navy,
+      "approve Acme navy 24.5 3.1 -18.2 --tolerance 0.8 --fabric twill --correct",
+    ])
+    expect_output(
+      "history Acme navy",
+      """
+        Acme approved navy in TWILL: L* 24.50, a* 3.10, b* -18.20, within 0.80.
+        Nothing has been shipped yet.
+        """,
+    )
+  })
+}
+
 test "a customer has an account for each shade, and an order's code is used once" with scenarios {
   with_shade(() => {
     given([
@@ -272,6 +288,29 @@ test "each delivery is measured from the furthest roll of the one just before it
       R5    50.00  -0.30  0.00   10.00         0.30           0.30
 
       """)
+  })
+}
+
+test "a refusal names the order that's in the way" with scenarios {
+  with_shade(() => {
+    given([approve_navy, "add-roll R1 50 0 0 60", "order A1 Acme navy 60", "pick A1", "ship A1"])
+    given(["add-roll R2 50 0 0 60", "order A2 Acme navy 60", "order A3 Acme navy 60", "pick A2"])
+    expect_refusal(
+      "pick A3",
+      "ship or release order A2 first, since the next delivery has to match it",
+    )
+    expect_refusal("remove-roll R1", "roll R1 belongs to order A1")
+    expect_refusal("remove-roll R2", "roll R2 belongs to order A2")
+  })
+}
+
+test "a shipment has the mill's own date" with scenarios {
+  with_shade(() => {
+    (zone_rule, ahead) = each(("EAST-14", 14h), ("WEST12", -12h))
+    given([approve_navy, "add-roll R1 50 0 0 60", "order A1 Acme navy 60", "pick A1"])
+    given(["TZ={zone_rule} ship A1"])
+    expect run_command("history Acme navy").stdout
+      .contains("{time.date(Clock.now() + ahead)}, order A1")
   })
 }
 

@@ -59,6 +59,31 @@ test "a roll has to match every roll of the last delivery, and no earlier one" {
   expect mill.picked("A2") == [Code("R4")] and mill.missing("A2") == 0
 }
 
+test "of two matching rolls, a repeat order gets the one that's nearer the previous delivery" {
+  var mill = new_mill()
+  mill.weave("R1", 0.6, 50)
+  mill.place("A1", 50)
+  mill.ship("A1", today, false)
+
+  mill.weave("R2", -0.2, 50)
+  mill.weave("R3", 0.3, 50)
+  mill.place("A2", 50)
+  expect mill.picked("A2") == [Code("R3")]
+}
+
+test "rolls that are within the customer's tolerance of one another are preferred" {
+  var mill = new_mill()
+  mill.weave("R1", 0, 50)
+  mill.place("A1", 50)
+  mill.ship("A1", today, false)
+
+  mill.weave("R2", -0.51, 50)
+  mill.weave("R3", 0.51, 50)
+  mill.weave("R4", -1, 50)
+  mill.place("A2", 100)
+  expect mill.picked("A2") == [Code("R2"), Code("R4")]
+}
+
 test "the right color in the wrong cloth isn't picked" {
   var mill = new_mill()
   mill.weave("R1", 0, 50, fabric: "SATIN")
