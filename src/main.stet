@@ -14,6 +14,9 @@ import ./rolls { Length, Roll }
 import ./stock
 import ./storage
 
+// Only `storage.change` writes a file, so no command can save out of turn or a part at a time.
+claim never uses files except [files.read, storage.change]
+
 // Picks rolls of cloth for repeat orders, without letting the color drift. Colors are CIELAB L*, a*
 // and b*, and lengths are meters.
 data Options {
@@ -108,6 +111,8 @@ fn pick(edit mill: Mill, order: Code) -> Outcome {
 }
 
 fn run(file: Path, command: Command) -> Outcome {
+  claim storage.change.calls.size <= 1
+
   match command {
     :add_roll(code, l, a, b, length, options) => change(file, (edit mill) => {
       mill.add_roll(code, Roll { fabric: options.fabric, color: Color { l, a, b }, length })

@@ -399,6 +399,24 @@ test "two commands at once act as if one ran after the other" (first: Rival, sec
   })
 }
 
+test "two people can't both enter the same order, approval or roll" with scenarios {
+  with_shade(() => {
+    given_rivals()
+    (first, second) = each(
+      ("order X1 A navy 5", "order x1 B navy 7"),
+      ("approve D navy 50 0 0 --tolerance 1", "approve d Navy 60 0 0 --tolerance 2"),
+      ("add-roll R3 50 0 0 5", "add-roll r3 60 0 0 7"),
+    )
+    check_concurrent(first, second, reads: reads)
+  })
+}
+
+test "neither of two first commands is lost when there's no file yet" with scenarios {
+  with_shade(() => check_concurrent("add-roll R1 50 0 0 5", "add-roll R2 50 0 0 7", reads: [
+    "rolls",
+  ]))
+}
+
 test "whatever fails, a command is saved whole or not at all" with scenarios {
   with_shade(() => {
     given_rivals()
@@ -444,6 +462,22 @@ test "a file from the first release is read, and is saved again as it was" with 
       .contains("previous delivery was on 2027-01-07, for order A1")
     given(["add-roll R3 50 0 0 5", "remove-roll R3"])
     expect read_file("shade.json") == first_layout
+  })
+}
+
+test "a file whose deliveries were edited is rejected" with scenarios {
+  with_shade(() => {
+    (before, after) = each(
+      (`"a":0.30`, `"a":-0.41`),  // too far from the previous delivery
+      (`"TWILL","sample"`, `"SATIN","sample"`),  // the wrong cloth
+      (`,"shipped":"2027-01-07"`, ""),  // two picks at once
+      (`"order":"A2"`, `"order":"A3"`),  // no such order
+      (`"holders":{`, `"holders":{"R3":{"account":0,"delivery":1},`),  // held for nothing
+      (`"R1":{"account":0,"delivery":0},`, ""),  // shipped, and free again
+    )
+    write_file("shade.json", first_layout.replace(before, after))
+    result = run_command("orders")
+    expect result.exit_code == 2 and result.stderr.starts_with("shade: the data file is damaged")
   })
 }
 

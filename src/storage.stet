@@ -16,6 +16,9 @@ pub fn load(file: Path) -> Mill { decode(io.read(file)) }
 // Saves all of a change, or none of it if it fails, and returns what `apply` returned. Other runs
 // wait their turn, so two of them never see the same roll as free.
 pub fn change<T: Owned, E>(file: Path, apply: readonly fn(edit Mill) -> T fails E) -> T {
+  claim never uses files except [io.update]
+  claim io.update.calls.size <= 1
+
   var answer: T? = none
   io.update(file, contents => {
     var mill = if contents is some(saved) { decode(saved) } else { Mill.new() }

@@ -1,0 +1,15 @@
+#!/bin/sh
+# A picking list that can't be written is reported, and `list` prints it again.
+set -eu
+
+[ -w /dev/full ] || { echo "there's no /dev/full" > "$SKIP_FILE"; exit 0; }
+
+"$PROGRAM" approve Acme navy 50 0 0 --tolerance 1 > /dev/null
+"$PROGRAM" add-roll R1 50 0 0 50 > /dev/null
+"$PROGRAM" order A1 Acme navy 50 > /dev/null
+
+code=0
+"$PROGRAM" pick A1 > /dev/full 2> errors || code=$?
+[ "$code" = 2 ]
+grep -q '^shade: the command was carried out, but its output was lost' errors
+"$PROGRAM" list A1 | grep -q '^Picked: 1 roll, 50.00 m'
