@@ -142,8 +142,6 @@ fn repeats_an_order(accounts: [Account]) -> Bool {
       seen.has(order) == any earlier in 0..at { accounts[earlier].orders.has(order) }
     }
 
-    invariant has_each_order_once(accounts[..at])
-
     if account.orders.any((order, _) => seen.has(order)) { return true }
     for order, _ in account.orders { seen.add(order) }
   }

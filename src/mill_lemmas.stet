@@ -8,9 +8,7 @@ proof fn a_pick_is_part_of_its_cloth(mill: Mill, at: Size) {
   }
 
   if mill.accounts[at].pick() is some(pick) {
-    prove every entry in pick.rolls.entry_list() { mill.accounts[at].matches(entry.value) }
     prove every entry in pick.rolls.entry_list() { mill.rolls.entry_list().has(entry) }
-    prove every entry in pick.rolls.entry_list() { mill.cloth_for(mill.accounts[at]).has(entry) }
     a_part_is_no_longer(pick.rolls.entry_list(), mill.cloth_for(mill.accounts[at]))
   }
 }
@@ -18,17 +16,6 @@ proof fn a_pick_is_part_of_its_cloth(mill: Mill, at: Size) {
 proof fn dropping_a_pick_keeps_the_shortage(before: Mill, after: Mill, at: Size, order: Code) {
   require drops_pick(before, after, at)
   claim after.shortage(after.accounts[at], order) == before.shortage(before.accounts[at], order)
-
-  spec was = before.accounts[at]
-  spec now = after.accounts[at]
-  prove now.pick() is none
-  prove now.still_to_ship(order) == was.still_to_ship(order)
-  prove identical(now.last_shipment(), was.last_shipment())
-  prove every entry in before.rolls.entry_list() {
-    now.matches(entry.value) == was.matches(entry.value)
-  }
-
-  prove identical(after.cloth_for(now), before.cloth_for(was))
 }
 
 proof fn filter_twice<T: Exact>(
