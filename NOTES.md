@@ -26,11 +26,14 @@ The brief leaves these open. Each has the answer that the program uses until the
 4. The sample and the tolerance stay put while an order is open, and for good after a delivery.
 5. A confirmed shipment is never changed or forgotten.
 6. A command is saved whole or not at all, even if the power fails or two people work at once.
+7. A customer has one approved sample and one history for each shade, and no two orders share a code.
 
 ## Other rules
 - A difference that equals the tolerance matches. Printed differences are rounded up.
 - A customer has one picked order for each shade at a time, since whichever ships first is the
   other's previous delivery. A partial shipment counts as a previous delivery too.
+- The missing length is what's still to ship, less all the matching rolls that are free or promised to
+  that order.
 - A short order keeps the rolls that it was given. Picking it again chooses afresh, and may swap
   them. Picking a covered order again changes nothing.
 - Cloth goes to whichever order is picked first. The stock figures count a free roll for every

@@ -64,22 +64,46 @@ trouble with a file, and 3 if `pick` came up short. NOTES.md has the finer rules
 
 ## How sure it is
 **Proved,** for the records that any command leaves:
-- Every roll that's promised or shipped is the right fabric, and is within tolerance of the approved
-  sample and of every roll in the delivery before it.
-- No roll is in two deliveries, whether promised or shipped.
-- If `pick` leaves an order short, no free roll matches. Adding up the lengths to get the missing
-  amount is only tested.
+1. Every roll that's promised or shipped is the right fabric, and is within tolerance of the approved
+   sample and of every roll in the delivery before it.
+2. No roll is in two deliveries, whether promised or shipped.
+3. A customer has one account for each shade, so "the delivery before it" is the last that they
+   received. An order's code is in one account.
+
+**Checked on every load:** a file that has been edited to break one of those three is rejected. An
+edit that keeps them, such as deleting a free roll, isn't noticed.
+
+**Proved,** for each change to the records:
+- The missing length is exact. After `pick`, it's what is still to ship, less all the matching rolls
+  that were free or already the order's own. The report ends with that length if it's above 0, and
+  only then counts as short. No free roll matches an order that's left short.
+- An open order can always be picked, unless another is picked for that customer's shade.
+- A picked order ships just when it's covered or `--partial` is given, and its rolls become the
+  previous delivery.
+- `approve` is refused only if that customer has approved that shade. `order` is refused only if its
+  code is in use or its shade isn't approved, and it goes to that customer's shade.
+- An order keeps its promised rolls until it is itself picked again, shipped, released or canceled.
 - A sample and its tolerance don't change while they have orders or deliveries, and a shipment never
   changes.
-- Cloth of the right fabric that's dyed exactly to the sample always matches.
 
-**Checked on every load:** a file that has been edited to break either of the first two is rejected.
+**Also proved:**
+- Cloth of the right fabric that's dyed exactly to the sample always matches.
+- The line on how far a pick's rolls differ says CAUTION just when two are beyond the tolerance.
+- A command writes the file at most once, and only by the standard library's locked update.
+
+**Where the proofs stop.** They're about the records in memory. That a command passes on what was
+typed, makes the right change, saves the result and prints its report is only tested. So is which
+spellings count as the same name. They say nothing of a command that crashes, as it would if a total
+of lengths overflowed.
 
 **Only tested:**
-- Which commands are allowed, and the exact missing length, against a plain model.
-- That the chosen rolls are close together, with none to spare. The search is quick and not
-  exhaustive, so it can miss the closest group when an order needs nearly all of one.
-- The stock warnings, the command line and all that's printed.
+- Against a plain model with several customers, shades and fabrics: when the other commands are
+  allowed, the stock figures and warnings, the open orders, and the figures in a picking list and a
+  history.
+- That the chosen rolls are close together and to the previous delivery, with none to spare. The
+  search is quick and not exhaustive, so it can miss the closest group when an order needs nearly all
+  of one.
+- The command line, the messages, and which warnings count as new.
 - Saving, through crashes, power cuts and several people working at once.
 
 With 50,000 rolls and 500 customers, a command takes about 0.2 s, and picking 1,000 rolls out of
