@@ -78,8 +78,8 @@ edit that keeps them, such as deleting a free roll, isn't noticed.
   that were free or already the order's own. The report ends with that length if it's above 0, and
   only then counts as short. No free roll matches an order that's left short.
 - An open order can always be picked, unless another is picked for that customer's shade.
-- A picked order ships just when it's covered or `--partial` is given, and its rolls become the
-  previous delivery.
+- An open order with a pick ships just when it's covered or `--partial` is given, and its rolls
+  become the previous delivery.
 - `approve` is refused only if that customer has approved that shade. `order` is refused only if its
   code is in use or its shade isn't approved, and it goes to that customer's shade.
 - An order keeps its promised rolls until it is itself picked again, shipped, released or canceled.
