@@ -510,3 +510,13 @@ test "cloth that can't complete a short pick counts only once that has shipped" 
     expect run_command("ship A2 --partial").stderr == navy_warning("60.00", "45.00")
   })
 }
+
+test "a code with an accent on a dotless i is entered once, and found again" with scenarios {
+  with_shade(() => {
+    // Text that's copied from a PDF often has its í in these two pieces.
+    code = "Garc\u{131}\u{301}a-1"
+    given(["add-roll {code} 50 0 0 5"])
+    expect_refusal("add-roll {code} 50 0 0 5", "roll GARCÍA-1 has been entered already")
+    expect_output("remove-roll {code}", "Removed roll GARCÍA-1.")
+  })
+}
