@@ -1,4 +1,5 @@
 // These tests run the real main on a simulated machine.
+import random
 import server/scenarios {
   CommandResult, check_all_or_nothing, check_concurrent, read_file, run_command, write_file,
 }
@@ -518,5 +519,24 @@ test "a code with an accent on a dotless i is entered once, and found again" wit
     given(["add-roll {code} 50 0 0 5"])
     expect_refusal("add-roll {code} 50 0 0 5", "roll GARCÍA-1 has been entered already")
     expect_output("remove-roll {code}", "Removed roll GARCÍA-1.")
+  })
+}
+
+// Letters whose capitals are irregular, the accents that can follow them, and JSON's own marks.
+const awkward_chars = "iıİßǰΐᾳς\u{301}\u{307}\u{323}\u{345} \"\\".char_list()
+
+test "whatever word is typed, the records load and it names the same thing again" (seed: u32)
+    with scenarios {
+  with_shade(() => {
+    var rng = random.new(seed)
+    pieces = List.filled_by(8, _ => "{awkward_chars[rng.below(awkward_chars.size)]}")
+    word = "'x{pieces.join("")}'"
+    given([
+      "add-roll {word} 50 0 0 5 --fabric {word}",
+      "approve {word} {word} 50 0 0 --tolerance 1 --fabric {word}",
+      "order {word} {word} {word} 5",
+    ])
+    expect run_command("add-roll {word} 50 0 0 5").exit_code == 1
+    given(["pick {word}", "ship {word}", "history {word} {word}"])
   })
 }

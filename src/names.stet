@@ -47,3 +47,14 @@ test "a code reads back the same whichever letter is in it" {
     if Code.read("r{char}") is some(code) { expect Code.read("{code}") == code }
   }
 }
+
+test "a code reads back the same whichever accent follows a letter that has a capital" {
+  for point in 0..0x20000 {
+    letter = Char.of(u32(point)) else continue
+    if not unicode.is_lower(letter) and not unicode.is_upper(letter) { continue }
+    for accent in 0x300..0x370 {
+      mark = Char.of(u32(accent)) else panic("these are all characters")
+      if Code.read("{letter}{mark}") is some(code) { expect Code.read("{code}") == code }
+    }
+  }
+}
