@@ -14,7 +14,10 @@ pub Code is FromText {
 
   fn read(text: Str) -> Code? {
     if not is_printable(text) { return none }
-    Code(unicode.upper(unicode.name_key(text)))
+
+    // A saved code is loaded by this too, so reading it again mustn't change it. A capital may join
+    // with an accent that its small letter couldn't.
+    Code(unicode.nfc(unicode.upper(unicode.name_key(text))))
   }
 }
 
