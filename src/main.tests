@@ -540,3 +540,26 @@ test "whatever word is typed, the records load and it names the same thing again
     given(["pick {word}", "ship {word}", "history {word} {word}"])
   })
 }
+
+test "a name that looks like one on record isn't a new customer, with no previous delivery"
+    with scenarios {
+  with_shade(() => {
+    typed = each("'IŞIK LTD'", "'Işık  Ltd'", "'Işık\u{a0}Ltd'", "'\u{feff}Işık Ltd'")
+    given(["approve 'Işık Ltd' navy 50 0 0 --tolerance 1", "add-roll R1 50 0.9 0 50"])
+    given(["order A1 'Işık Ltd' navy 50", "pick A1", "ship A1", "add-roll R2 50 -0.9 0 50"])
+    expect_refusal(
+      "approve {typed} navy 50 0 0 --tolerance 1",
+      "Işık Ltd has approved navy already. To mend a mistake, add --correct",
+    )
+    given(["order A2 {typed} navy 50"])
+    expect run_command("pick A2").stdout.ends_with(reports.shortage_line(50))
+  })
+}
+
+test "a code that looks like one on record isn't a new roll or fabric" with scenarios {
+  with_shade(() => {
+    given(["{approve_navy} --fabric ipek", "add-roll R1 50 0 0 50 --fabric İPEK"])
+    expect_refusal("add-roll \u{feff}R1 50 0 0 50", "roll R1 has been entered already")
+    given(["order A1 Acme navy 50", "pick A1"])
+  })
+}
