@@ -563,3 +563,58 @@ test "a code that looks like one on record isn't a new roll or fabric" with scen
     given(["order A1 Acme navy 50", "pick A1"])
   })
 }
+
+// Each is the one word, as somebody might type or paste it.
+const spellings: List<Text> = [
+  "Işık İpek",
+  "IŞIK İPEK",
+  "ışık ipek",
+  "Is\u{327}ık I\u{307}pek",
+  " Işık  İpek ",
+  "Işık\u{a0}İpek",
+  "\u{feff}Işık İpek",
+  "Işık \u{200b} İ\u{ad}pek",
+]
+
+// Each * is a word that's on record by then. Every command that takes one is here.
+const uses_of_a_word: List<Text> = [
+  "add-roll * 50 0 0 7",
+  "add-roll R2 50 0 0 5 --fabric *",
+  "approve * * 50 0 0 --tolerance 1",
+  "approve * * 50 0 0 --tolerance 1 --correct",
+  "approve Acme navy 50 0 0 --tolerance 1 --fabric *",
+  "order * * * 7",
+  "order A2 * * 7",
+  "pick *",
+  "list *",
+  "release *",
+  "pick *",
+  "ship * --partial",
+  "cancel *",
+  "history * *",
+  "remove-roll *",
+]
+
+test "how a word on record is typed makes no difference to any command" (seed: u32) with scenarios {
+  with_shade(() => {
+    var rng = random.new(seed)
+    word = "'{spellings[rng.below(spellings.size)]}'"
+    given([
+      "add-roll {word} 50 0 0 5",
+      "approve {word} {word} 50 0 0 --tolerance 1 --fabric {word}",
+    ])
+    given(["order {word} {word} {word} 9"])
+    write_file("plain.json", read_file("shade.json") else panic("it was saved"))
+    for command in uses_of_a_word {
+      var typed = ""
+      for char in command.chars {
+        typed.add(if char == '*' { "'{spellings[rng.below(spellings.size)]}'" } else { "{char}" })
+      }
+
+      result = run_command(typed)
+      plain = run_command("--data plain.json {command.replace("*", word)}")
+      expect (result.exit_code, result.stdout) == (plain.exit_code, plain.stdout)
+      expect read_file("shade.json") == read_file("plain.json")
+    }
+  })
+}
