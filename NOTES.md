@@ -42,7 +42,10 @@ The brief leaves these open. Each has the answer that the program uses until the
 - A command that changes the records prints the warnings that are new or different. `stock` prints
   them all. They go to standard error, and don't change the exit code.
 - A roll matches only a sample of the same fabric. One with no fabric matches only a sample with none.
-- Case and surrounding spaces don't matter in any name. Rolls, orders and fabrics print in capitals.
+- Case, invisible characters and extra spaces don't matter in any name or code, and i, ı, İ and I are
+  one letter. Accents and punctuation do matter. Rolls, orders and fabrics print in capitals.
+- If an older file has two names or codes that differ only in those ways, they stay separate, and
+  each is reached by its own spelling.
 - A shipped roll's code can't be used again. An order that's canceled before any shipment is
   forgotten, so its code can, and it doesn't count toward being a regular.
 - A shipment can't be undone, and there are no returns. A new sample needs a new shade name.

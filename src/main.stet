@@ -11,6 +11,7 @@ import ./names { Code, Name }
 import ./refusal { Refusal }
 import ./reports
 import ./rolls { Length, Roll }
+import ./spelling
 import ./stock
 import ./storage
 
@@ -114,42 +115,56 @@ fn run(file: Path, command: Command) -> Outcome {
   claim storage.change.calls.size <= 1
 
   match command {
-    :add_roll(code, l, a, b, length, options) => change(file, (edit mill) => {
-      mill.add_roll(code, Roll { fabric: options.fabric, color: Color { l, a, b }, length })
+    :add_roll(typed, l, a, b, length, options) => change(file, (edit mill) => {
+      code = spelling.roll(mill, typed)
+      fabric = spelling.fabric(mill, options.fabric)
+      mill.add_roll(code, Roll { fabric, color: Color { l, a, b }, length })
       Outcome { output: "Added roll {code}, {length} m.\n" }
     })
-    :remove_roll(code) => change(file, (edit mill) => {
+    :remove_roll(typed) => change(file, (edit mill) => {
+      code = spelling.roll(mill, typed)
       mill.remove_roll(code)
       Outcome { output: "Removed roll {code}.\n" }
     })
-    :approve(customer, shade, l, a, b, options) => change(file, (edit mill) => {
-      ApproveOptions { tolerance, fabric, correct } = options
+    :approve(typed_customer, typed_shade, l, a, b, options) => change(file, (edit mill) => {
+      ApproveOptions { tolerance, correct, .. } = options
+      (customer, shade) = spelling.account(mill, typed_customer, typed_shade)
+      fabric = spelling.fabric(mill, options.fabric)
       approval = Approval { customer, shade, fabric, sample: Color { l, a, b }, tolerance }
       if correct { mill.correct_approval(approval) } else { mill.approve(approval) }
       Outcome { output: reports.approval_line(approval) }
     })
-    :order(order, customer, shade, length) => change(file, (edit mill) => {
+    :order(typed, typed_customer, typed_shade, length) => change(file, (edit mill) => {
+      order = spelling.order(mill, typed)
+      (customer, shade) = spelling.account(mill, typed_customer, typed_shade)
       mill.add_order(order, customer, shade, length)
       Outcome { output: "Added order {order}, {length} m.\n" }
     })
-    :pick(order) => change(file, (edit mill) => pick(edit mill, order))
-    :ship(order, options) => {
+    :pick(typed) => change(file, (edit mill) => {
+      order = spelling.order(mill, typed)
+      pick(edit mill, order)
+    })
+    :ship(typed, options) => {
       date = today()
       change(file, (edit mill) => {
+        order = spelling.order(mill, typed)
         mill.ship(order, date, options.partial)
         Outcome { output: reports.shipment_receipt(mill.account_of(order), order) }
       })
     }
-    :release(order) => change(file, (edit mill) => {
+    :release(typed) => change(file, (edit mill) => {
+      order = spelling.order(mill, typed)
       mill.release(order)
       Outcome { output: "Released the rolls of order {order}.\n" }
     })
-    :cancel(order) => change(file, (edit mill) => {
+    :cancel(typed) => change(file, (edit mill) => {
+      order = spelling.order(mill, typed)
       mill.cancel(order)
       Outcome { output: "Canceled order {order}.\n" }
     })
-    :list(order) => {
+    :list(typed) => {
       mill = storage.load(file)
+      order = spelling.order(mill, typed)
       Outcome { output: reports.picking_list(mill.account_with_pick(order), order) }
     }
     :rolls => Outcome { output: reports.free_rolls(storage.load(file)) }
@@ -158,8 +173,9 @@ fn run(file: Path, command: Command) -> Outcome {
       outlooks = stock.outlooks(storage.load(file))
       Outcome { output: reports.stock_table(outlooks), warnings: reports.stock_warnings(outlooks) }
     }
-    :history(customer, shade) => {
+    :history(typed_customer, typed_shade) => {
       mill = storage.load(file)
+      (customer, shade) = spelling.account(mill, typed_customer, typed_shade)
       Outcome { output: reports.history(mill.account_for(customer, shade)) }
     }
   }

@@ -618,3 +618,16 @@ test "how a word on record is typed makes no difference to any command" (seed: u
     }
   })
 }
+
+test "an older file that has two words that look alike loads, and each can be used" with scenarios {
+  with_shade(() => {
+    given(["approve Kır navy 50 0 0 --tolerance 1", "approve Other navy 60 0 0 --tolerance 1"])
+    given(["add-roll I1 50 0 0 5", "add-roll X1 60 0 0 7"])
+    saved = read_file("shade.json") else panic("it was saved")
+    write_file("shade.json", saved.replace("Other", "Kir").replace("X1", "I\u{307}1"))
+    expect run_command("history kır navy").stdout.starts_with("Kır approved navy: L* 50.00")
+    expect run_command("history kir navy").stdout.starts_with("Kir approved navy: L* 60.00")
+    expect_output("remove-roll İ1", "Removed roll İ1.")
+    expect run_command("rolls").stdout.ends_with("Free: 1 roll, 5.00 m\n")
+  })
+}

@@ -28,6 +28,18 @@ pub fn is_same_name(first: Name, second: Name) -> Bool {
   unicode.name_key(first) == unicode.name_key(second)
 }
 
+// Is the same for two words that differ only in case, in invisible characters or in the kind and
+// amount of space. Turkish pairs i with İ and ı with I, so those four count as one letter.
+pub fn likeness(word: Str) -> Text {
+  var visible = ""
+  for char in word.chars {
+    if not unicode.is_default_ignorable(char) { visible.push_char(char) }
+  }
+
+  letters = unicode.nfd(unicode.name_key(visible)).replace("ı", "i").replace("i\u{307}", "i")
+  unicode.words(letters).join(" ")
+}
+
 fn is_printable(text: Str) -> Bool {
   text.chars.any(char => not char.is_space())
     and text.chars.all(char => not char.is_unsafe_to_print())
@@ -38,6 +50,11 @@ test "a code has one spelling" {
   expect Code.read("ko\u{308}per") == Code.read("KÖPER")
   expect Code.read(" ") is none
   expect Code.read("R\n7") is none
+}
+
+test "an accent, a space or a mark still tells two words apart" {
+  (first, second) = each(("Müller", "Muller"), ("Işık", "Isık"), ("R1 1", "R11"), ("R-1", "R1"))
+  expect likeness(first) != likeness(second)
 }
 
 test "a code that was saved reads back the same" (typed: Text) {

@@ -1,0 +1,35 @@
+// Finds the word on record that a typed one stands for. A word that only looks new would give a
+// customer a second history, or let a roll be entered twice.
+//
+// Older files can hold two words that look alike. So they stay distinct in the records, and the one
+// that matches exactly comes first.
+import ./mill { Mill }
+import ./names { Code, Name, likeness }
+
+pub fn roll(mill: Mill, typed: Code) -> Code { code_among(mill.rolls.keys(), typed) }
+
+pub fn order(mill: Mill, typed: Code) -> Code {
+  code_among(mill.accounts.flat_map(each => each.orders.keys()), typed)
+}
+
+pub fn fabric(mill: Mill, typed: Code?) -> Code? {
+  code = try typed
+  approved = mill.accounts.filter_map(each => each.approval.fabric)
+  code_among(approved + mill.rolls.filter_map((_, each) => each.fabric), code)
+}
+
+fn code_among(known: [Code], typed: Code) -> Code {
+  if known.has(typed) { return typed }
+  wanted = likeness(Text(typed))
+  known.first_where(code => likeness(Text(code)) == wanted) else typed
+}
+
+// Returns a customer and a shade.
+pub fn account(mill: Mill, customer: Name, shade: Name) -> (Name, Name) {
+  if mill.accounts.any(each => each.approval.is_for(customer, shade)) { return (customer, shade) }
+  wanted = (likeness(customer), likeness(shade))
+  found = mill.accounts.first_where(
+    each => (likeness(each.approval.customer), likeness(each.approval.shade)) == wanted
+  ) else return (customer, shade)
+  (found.approval.customer, found.approval.shade)
+}
