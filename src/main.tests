@@ -631,3 +631,12 @@ test "an older file that has two words that look alike loads, and each can be us
     expect run_command("rolls").stdout.ends_with("Free: 1 roll, 5.00 m\n")
   })
 }
+
+test "a short order's list says so again when it's printed again" with scenarios {
+  with_shade(() => {
+    given([approve_navy, "add-roll R1 50 0 0 20", "order A1 Acme navy 50"])
+    first = run_command("pick A1").stdout
+    expect first.ends_with("SHORT: 30.00 m of matching cloth is missing.\n")
+    expect run_command("list A1") == CommandResult { stdout: first }
+  })
+}
