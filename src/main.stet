@@ -111,6 +111,20 @@ fn pick(edit mill: Mill, order: Code) -> Outcome {
   Outcome { output: list + reports.shortage_line(missing), exit: :short }
 }
 
+fn reprint(mill: Mill, order: Code) -> Text {
+  // Until more matching cloth is free, the list ends with the exact missing length, as pick's did.
+  spec account = mill.account_of(order)
+  spec has_more = any code, roll in mill.rolls {
+    not mill.holders.has(code) and account.matches(roll)
+  }
+
+  claim if succeeds and account.uncovered(order) > 0 and not has_more {
+    result.ends_with(reports.shortage_line(account.uncovered(order)))
+  }
+
+  reports.picking_list(mill.account_with_pick(order), order)
+}
+
 fn run(file: Path, command: Command) -> Outcome {
   claim storage.change.calls.size <= 1
 
@@ -164,8 +178,7 @@ fn run(file: Path, command: Command) -> Outcome {
     })
     :list(typed) => {
       mill = storage.load(file)
-      order = spelling.order(mill, typed)
-      Outcome { output: reports.picking_list(mill.account_with_pick(order), order) }
+      Outcome { output: reprint(mill, spelling.order(mill, typed)) }
     }
     :rolls => Outcome { output: reports.free_rolls(storage.load(file)) }
     :orders => Outcome { output: reports.open_orders(storage.load(file)) }
