@@ -36,6 +36,8 @@ The brief leaves these open. Each has the answer that the program uses until the
   that order.
 - A short order keeps the rolls that it was given. Picking it again chooses afresh, and may swap
   them. Picking a covered order again changes nothing.
+- `list` ends a short order's list with its SHORT line, or with PICK AGAIN once more matching cloth
+  is free. It exits with 0 either way.
 - Cloth goes to whichever order is picked first. The stock figures count a free roll for every
   customer whom it matches, and they take a pick as the previous delivery. While a pick is short,
   they count only cloth that matches the last shipment too.

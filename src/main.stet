@@ -122,7 +122,20 @@ fn reprint(mill: Mill, order: Code) -> Text {
     result.ends_with(reports.shortage_line(account.uncovered(order)))
   }
 
-  reports.picking_list(mill.account_with_pick(order), order)
+  // After that it asks for a new pick, since the cloth may no longer be missing.
+  claim if succeeds and account.uncovered(order) > 0 and has_more {
+    result.ends_with(reports.pick_again_line(account.uncovered(order)))
+  }
+
+  picked = mill.account_with_pick(order)
+  list = reports.picking_list(picked, order)
+  missing = picked.missing(order)
+  if missing == 0 { return list }
+  if mill.free_rolls().any((_, roll) => picked.accepts_after(picked.last_shipment(), roll)) {
+    list + reports.pick_again_line(missing)
+  } else {
+    list + reports.shortage_line(missing)
+  }
 }
 
 fn run(file: Path, command: Command) -> Outcome {

@@ -640,3 +640,21 @@ test "a short order's list says so again when it's printed again" with scenarios
     expect run_command("list A1") == CommandResult { stdout: first }
   })
 }
+
+test "a short order's list asks for a new pick once more matching cloth is free" with scenarios {
+  with_shade(() => {
+    given([approve_navy, "add-roll R1 50 0.6 0 60", "order A1 Acme navy 60", "pick A1", "ship A1"])
+    given(["add-roll R2 50 0.9 0 20", "order A2 Acme navy 50"])
+    first = run_command("pick A2").stdout
+
+    // R3 is too far from the previous delivery. R4 isn't, though it's far from R2.
+    given(["add-roll R3 50 -0.41 0 50"])
+    expect run_command("list A2").stdout == first
+    given(["add-roll R4 50 -0.4 0 50"])
+    expect run_command("list A2").stdout.ends_with("""
+      Picked: 1 roll, 20.00 m. The order needs 50.00 m.
+      PICK AGAIN: 30.00 m is still to pick, and more matching cloth is free now.
+
+      """)
+  })
+}

@@ -125,6 +125,10 @@ pub fn shortage_line(missing: Meters) -> Text {
   "SHORT: {missing} m of matching cloth is missing.\n"
 }
 
+pub fn pick_again_line(missing: Meters) -> Text {
+  "PICK AGAIN: {missing} m is still to pick, and more matching cloth is free now.\n"
+}
+
 pub fn shipment_receipt(account: Account, order: Code) -> Text {
   shipment = account.last_shipment() else panic("the order has just shipped")
   outstanding = account.outstanding(order)
