@@ -13,3 +13,9 @@ code=0
 [ "$code" = 2 ]
 grep -q '^shade: the command was carried out, but its output was lost' errors
 "$PROGRAM" list A1 | grep -q '^Picked: 1 roll, 50.00 m'
+
+# A change gives each warning once, so it mustn't be lost along with the output.
+code=0
+"$PROGRAM" order A2 Acme navy 50 > /dev/full 2> errors || code=$?
+[ "$code" = 2 ]
+grep -q '^shade: warning: navy for Acme is running out' errors
