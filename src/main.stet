@@ -211,7 +211,14 @@ fn complain(exit: Exit, message: Str) -> u8 {
   io.report(exit.code, "shade: {system.unquoted_line(message)}")
 }
 
+fn warn(warnings: [Text]) {
+  for warning in warnings { io.print_error("shade: {warning}") }
+}
+
 fn main() -> u8 {
+  // A change gives each warning only once, so nothing that goes wrong after it may skip them.
+  claim after run(_, _) returned done { warn(done.warnings) called }
+
   options = cli.read<Options>("shade") catch e { return cli.report(e) }
   file: Path = if options.data is some(named) { named.path() } else { "shade.json" }
   outcome = run(file, options.command) catch e {
@@ -227,6 +234,6 @@ fn main() -> u8 {
     return complain(:trouble, "the command was carried out, but its output was lost: {e}")
   }
 
-  for warning in outcome.warnings { io.print_error("shade: {warning}") }
+  warn(outcome.warnings)
   outcome.exit.code
 }
