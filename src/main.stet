@@ -230,10 +230,11 @@ fn main() -> u8 {
     }
   }
 
+  var exit_code = outcome.exit.code
   io.write_stdout(outcome.output) catch e {
-    return complain(:trouble, "the command was carried out, but its output was lost: {e}")
+    exit_code = complain(:trouble, "the command was carried out, but its output was lost: {e}")
   }
 
   warn(outcome.warnings)
-  outcome.exit.code
+  exit_code
 }
