@@ -139,8 +139,6 @@ fn reprint(mill: Mill, order: Code) -> Text {
 }
 
 fn run(file: Path, command: Command) -> Outcome {
-  claim storage.change.calls.size <= 1
-
   match command {
     :add_roll(typed, l, a, b, length, options) => change(file, (edit mill) => {
       code = spelling.roll(mill, typed)
@@ -216,6 +214,8 @@ fn warn(warnings: [Text]) {
 }
 
 fn main() -> u8 {
+  claim storage.change.calls.size <= 1
+
   // A change gives each warning only once, so nothing that goes wrong after it may skip them.
   claim after run(_, _) returned done { warn(done.warnings) called }
 
