@@ -16,6 +16,24 @@ The brief leaves these open. Each has the answer that the program uses until the
 5. **Who is a regular customer, and when is their stock running out?** One who has ordered a shade
    twice or more. It's running out when the free matching rolls wouldn't cover their open orders and
    then one more, as long as the longest of their last three.
+6. **Should customers who match the same cloth share it in the stock figures?** Each counts all of
+   it. So if three regulars have 100 m each on order and 150 m matches them all, there's no warning
+   until a pick takes it. Sharing it would warn sooner, but needs a rule for who comes first.
+7. **Should a short pick count as the previous delivery in the stock figures?** It does. So a short
+   pick of one odd roll can give the warning "0.00 m matches", while a new lot that would cover the
+   order on the next pick is in stock.
+8. **Should `ship` ask which rolls left?** It records those that are picked now. If a short order is
+   picked again after its list was printed, the rolls may be swapped, and nothing says that the old
+   list is void. Someone who sends the old rolls leaves the wrong ones on record, and the sent ones free.
+9. **Is the search for a close group good enough, and quick enough?** If an order needs all of the
+   largest group that's within tolerance of one another, up to one pick in four gets a CAUTION that
+   could have been avoided. A full search would be slower, and an order of thousands of rolls already
+   keeps other changes waiting. Trying fewer groups would speed that up, and miss more.
+10. **Should the first command in a folder start new records without saying so?** It does. So
+    `add-roll` or `approve` in the wrong folder starts a second shade.json, which knows nothing of
+    the first one's deliveries and promises.
+11. **Does the mill tell names or codes apart only by the dot on an i?** It's taken not to, so that
+    Turkish capitals match. So Kir and Kır are one customer, and İ5 is refused if there's a roll I5.
 
 ## Rules that must always hold
 1. Every roll that a customer is promised or sent is within tolerance of the sample that they

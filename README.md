@@ -48,7 +48,7 @@ R3 is close enough to the sample, but too far from what Acme last received, so i
 | `approve CUSTOMER SHADE L A B --tolerance DELTA` | Enters an approved sample. `--correct` replaces one that has no orders. |
 | `order ORDER CUSTOMER SHADE METERS` | Enters an order. |
 | `pick ORDER` | Promises matching rolls to it, and prints the picking list. |
-| `list ORDER` | Prints that list again. |
+| `list ORDER` | Prints that list again. If the order is short and more cloth matches now, it says so. |
 | `ship ORDER` | Confirms that the rolls were sent today. `--partial` ships a short order and keeps the rest open. |
 | `release ORDER` | Frees its rolls, and keeps it open. |
 | `cancel ORDER` | Frees its rolls, and cancels what hasn't shipped. |
@@ -80,8 +80,8 @@ edit that keeps them, such as deleting a free roll, isn't noticed.
 - An open order can always be picked, unless another is picked for that customer's shade.
 - An open order with a pick ships just when it's covered or `--partial` is given, and its rolls
   become the previous delivery.
-- `approve` is refused only if that customer has approved that shade. `order` is refused only if its
-  code is in use or its shade isn't approved, and it goes to that customer's shade.
+- Without `--correct`, `approve` is refused only if that customer has approved that shade. `order` is
+  refused only if its code is in use or its shade isn't approved, and it goes to that customer's shade.
 - An order keeps its promised rolls until it is itself picked again, shipped, released or canceled.
 - A sample and its tolerance don't change while they have orders or deliveries, and a shipment never
   changes.
@@ -89,22 +89,26 @@ edit that keeps them, such as deleting a free roll, isn't noticed.
 **Also proved:**
 - Cloth of the right fabric that's dyed exactly to the sample always matches.
 - The line on how far a pick's rolls differ says CAUTION just when two are beyond the tolerance.
+- `list` ends a short order's list with the missing length, or asks for a new pick if a free roll
+  matches.
 - A command writes the file at most once, and only by the standard library's locked update.
 
 **Where the proofs stop.** They're about the records in memory. That a command passes on what was
-typed, makes the right change, saves the result and prints its report is only tested. So is which
-spellings count as the same name. They say nothing of a command that crashes, as it would if a total
-of lengths overflowed.
+typed, makes the right change, saves the result and prints its report is only tested. So is that the
+saved file loads again, and which spellings count as the same name or code. The proofs say nothing of
+a command that crashes, as it would if a total of lengths overflowed.
 
 **Only tested:**
 - Against a plain model with several customers, shades and fabrics: when the other commands are
   allowed, the stock figures and warnings, the open orders, and the figures in a picking list and a
   history.
 - That the chosen rolls are close together and to the previous delivery, with none to spare. The
-  search is quick and not exhaustive, so it can miss the closest group when an order needs nearly all
-  of one.
+  search isn't exhaustive, so it can miss the closest group. When an order needs nearly all of the
+  only rolls that are within tolerance of one another, it can print a CAUTION that another choice
+  would have avoided.
 - The command line, the messages, and which warnings count as new.
 - Saving, through crashes, power cuts and several people working at once.
 
 With 50,000 rolls and 500 customers, a command takes about 0.2 s, and picking 1,000 rolls out of
-2,000 that match takes about 2 s. Picking 5,000 out of 10,000 takes about 30 s.
+2,000 that match takes about 2 s. Picking 5,000 out of 10,000 takes 30 to 50 s, and 20,000 out of
+25,000 about 4 minutes. Other changes wait meanwhile.
