@@ -1,39 +1,7 @@
 # Notes
 
 ## Open questions
-The brief leaves these open. Each has the answer that the program uses until the owner gives another.
-
-1. **Which color formula does the mill's contract use?** The three measurements are taken as CIELAB
-   L\*, a\* and b\*, and a difference is the straight distance between two colors (ΔE\*ab, 1976).
-   CMC and CIEDE2000 would accept different rolls.
-2. **What is the shade of a delivery of several rolls?** A new roll has to be within tolerance of
-   every one of them, which is stricter than matching their average.
-3. **Must the rolls of one delivery be within tolerance of one another?** The brief guarantees only
-   the sample and the previous delivery. So the closest group is preferred, and if two of its rolls
-   are still further apart than the tolerance, the picking list says so. It isn't a shortage.
-4. **May a roll be cut?** No, since no roll is promised twice. An order may get more than it asked
-   for, and a closer color counts for more than a smaller surplus.
-5. **Who is a regular customer, and when is their stock running out?** One who has ordered a shade
-   twice or more. It's running out when the free matching rolls wouldn't cover their open orders and
-   then one more, as long as the longest of their last three.
-6. **Should customers who match the same cloth share it in the stock figures?** Each counts all of
-   it. So if three regulars have 100 m each on order and 150 m matches them all, there's no warning
-   until a pick takes it. Sharing it would warn sooner, but needs a rule for who comes first.
-7. **Should a short pick count as the previous delivery in the stock figures?** It does. So a short
-   pick of one odd roll can give the warning "0.00 m matches", while a new lot that would cover the
-   order on the next pick is in stock.
-8. **Should `ship` ask which rolls left?** It records those that are picked now. If a short order is
-   picked again after its list was printed, the rolls may be swapped, and nothing says that the old
-   list is void. Someone who sends the old rolls leaves the wrong ones on record, and the sent ones free.
-9. **Is the search for a close group good enough, and quick enough?** If an order needs all of the
-   largest group that's within tolerance of one another, up to one pick in four gets a CAUTION that
-   could have been avoided. A full search would be slower, and an order of thousands of rolls already
-   keeps other changes waiting. Trying fewer groups would speed that up, and miss more.
-10. **Should the first command in a folder start new records without saying so?** It does. So
-    `add-roll` or `approve` in the wrong folder starts a second shade.json, which knows nothing of
-    the first one's deliveries and promises.
-11. **Does the mill tell names or codes apart only by the dot on an i?** It's taken not to, so that
-    Turkish capitals match. So Kir and Kır are one customer, and İ5 is refused if there's a roll I5.
+There are none.
 
 ## Rules that must always hold
 1. Every roll that a customer is promised or sent is within tolerance of the sample that they
@@ -45,22 +13,43 @@ The brief leaves these open. Each has the answer that the program uses until the
 5. A confirmed shipment is never changed or forgotten.
 6. A command is saved whole or not at all, even if the power fails or two people work at once.
 7. A customer has one approved sample and one history for each shade, and no two orders share a code.
+8. If I name the rolls that left, just those are recorded, or nothing is.
+9. `pick` never changes an order's rolls without saying so.
+10. A regular is warned just when matching cloth, less what others may take, won't cover their open
+    orders and one more.
 
 ## Other rules
-- A difference that equals the tolerance matches. Printed differences are rounded up.
+- The difference between two colors is the straight distance between them in CIELAB (ΔE\*ab, 1976).
+  One that equals the tolerance matches. Printed differences are rounded up.
+- The rolls of one delivery needn't be within tolerance of one another. The closest group that's found
+  is preferred, and if two of its rolls are beyond the tolerance, the picking list says CAUTION. That
+  isn't a shortage. The search needn't find the closest group there is.
+- A roll is never cut. An order may get more than it asked for, and a closer color counts for more
+  than a smaller surplus.
 - A customer has one picked order for each shade at a time, since whichever ships first is the
   other's previous delivery. A partial shipment counts as a previous delivery too.
 - The missing length is what's still to ship, less all the matching rolls that are free or promised to
   that order.
 - A short order keeps the rolls that it was given. Picking it again chooses afresh, and may swap
   them. Picking a covered order again changes nothing.
+- When `pick` adds or drops rolls of an order that had some, its first line says that the earlier list
+  is VOID, and names any rolls to put back, sorted. `list` never prints that line.
+- `ship` refuses roll codes that aren't exactly the picked rolls, even with `--partial`, and names
+  each that differs. A repeated code counts once. Its other refusals come first.
 - `list` ends a short order's list with its SHORT line, or with PICK AGAIN once more matching cloth
   is free. It exits with 0 either way.
-- Cloth goes to whichever order is picked first. The stock figures count a free roll for every
-  customer whom it matches, and they take a pick as the previous delivery. While a pick is short,
-  they count only cloth that matches the last shipment too.
-- A command that changes the records prints the warnings that are new or different. `stock` prints
-  them all. They go to standard error, and don't change the exit code.
+- Cloth goes to whichever order is picked first.
+- A regular has ordered a shade twice or more. Their `Usual order` is the longest of their last three.
+- `Matching` counts a free roll for every customer whom it matches. A covered pick counts as the
+  previous delivery. While a pick is short, the last shipment does, whatever the pick holds.
+- Every other line of `stock`, regular or not, may take the smaller of its `To pick` and the length of
+  the rolls in both lines' `Matching`. `For others` is the sum, but at most the length of the rolls
+  that the line shares with any other that has something to pick.
+- A regular's `Low by` is `To pick` plus `Usual order` plus `For others`, less `Matching`, if that's
+  above 0. Their warning gives `For others` unless it's 0.
+- A command that changes the records prints the warnings that are new or different, whoever they're
+  about. `stock` prints them all. They go to standard error, and don't change the exit code.
+- A command that creates the file says so on standard error, with the file's name as it was given.
 - A roll matches only a sample of the same fabric. One with no fabric matches only a sample with none.
 - Case, invisible characters and extra spaces don't matter in any name or code, and i, ı, İ and I are
   one letter. Accents and punctuation do matter. Rolls, orders and fabrics print in capitals.
