@@ -658,3 +658,32 @@ test "a short order's list asks for a new pick once more matching cloth is free"
       """)
   })
 }
+
+const void_a1 = "VOID: the earlier list for order A1 no longer holds."
+
+// Order A1, for 100 m, is picked short with R1, which only just matches.
+fn given_a_short_pick() {
+  given([approve_navy, "add-roll R1 50 0.9 0 30", "order A1 Acme navy 100"])
+  expect run_command("pick A1").exit_code == 3
+}
+
+test "a pick that swaps an order's rolls voids the earlier list" with scenarios {
+  with_shade(() => {
+    given_a_short_pick()
+    given(["add-roll R2 50 -0.2 0 50", "add-roll R3 50 -0.2 0 50"])
+    list = """
+      Picking list for order A1
+      Acme approved navy: L* 50.00, a* 0.00, b* 0.00, within 1.00.
+      This is the first delivery.
+
+      Roll     L*     a*    b*  Meters  From sample  From previous
+      R2    50.00  -0.20  0.00   50.00         0.20              -
+      R3    50.00  -0.20  0.00   50.00         0.20              -
+
+      Picked: 2 rolls, 100.00 m. The order needs 100.00 m.
+      These rolls differ from one another by up to 0.00.
+      """
+    expect_output("pick A1", "{void_a1} Put back: R1.\n{list}")
+    for command in ["list A1", "pick A1"] { expect_output(command, list) }
+  })
+}

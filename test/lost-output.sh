@@ -19,3 +19,15 @@ code=0
 "$PROGRAM" order A2 Acme navy 50 > /dev/full 2> errors || code=$?
 [ "$code" = 2 ]
 grep -q '^shade: warning: navy for Acme is running out' errors
+
+# Nor does any later command say that a list is void.
+"$PROGRAM" approve Brook red 40 0 0 --tolerance 1 > /dev/null
+"$PROGRAM" add-roll R2 40 0.9 0 30 > /dev/null
+"$PROGRAM" order B1 Brook red 100 > /dev/null
+"$PROGRAM" pick B1 | grep -q '^SHORT'
+"$PROGRAM" add-roll R3 40 -0.2 0 100 > /dev/null
+
+code=0
+"$PROGRAM" pick B1 > /dev/full 2> errors || code=$?
+[ "$code" = 2 ]
+grep -qx 'shade: VOID: the earlier list for order B1 no longer holds. Put back: R2.' errors
