@@ -4,7 +4,7 @@ import io
 import system
 import time
 import zone
-import ./account { Approval }
+import ./account { Account, Approval }
 import ./color { Axis, Color, Lightness, Tolerance }
 import ./mill { Mill }
 import ./names { Code, Name }
@@ -94,6 +94,12 @@ fn change<E>(file: Path, apply: readonly fn(edit Mill) -> Outcome fails E) -> Ou
   })
 }
 
+spec fn outdates_a_list(before: Account, after: Account) -> Bool {
+  before.pick() is some(listed) and any code: Code {
+    listed.rolls.has(code) != (after.pick() is some(now) and now.rolls.has(code))
+  }
+}
+
 fn pick(edit mill: Mill, order: Code) -> Outcome {
   // The report ends with the exact missing length, and the exit code says whether there is one.
   spec shortage = (old mill).shortage((old mill).account_of(order), order)
@@ -102,6 +108,12 @@ fn pick(edit mill: Mill, order: Code) -> Outcome {
   }
 
   claim if succeeds and shortage > 0 { result.output.ends_with(reports.shortage_line(shortage)) }
+
+  // It begins by voiding the earlier list just when there was one, and a roll has come or gone.
+  claim if succeeds {
+    result.output.starts_with("VOID")
+      == outdates_a_list((old mill).account_of(order), mill.account_of(order))
+  }
 
   mill.pick(order)
   account = mill.account_of(order)
