@@ -64,6 +64,16 @@ pub fn Account.pick(self) -> read Delivery? {
   if last.shipped is none { last } else { none }
 }
 
+pub fn Account.picked_codes(self) -> Set<Code> {
+  claim every code: Code {
+    result.has(code) == (@pick() is some(pick) and pick.rolls.has(code))
+  }
+
+  claim result.is_empty() == (@pick() is none)
+
+  if @pick() is some(pick) { Set.of(pick.rolls.keys()) } else { Set() }
+}
+
 pub fn Account.last_shipment(self) -> read Delivery? {
   @deliveries.last_where(delivery => delivery.shipped is not none)
 }

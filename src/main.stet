@@ -80,7 +80,12 @@ table Exit | code: u8 {
 }
 
 // What a command has to tell the user.
-data Outcome { output: Text, warnings: List<Text> = [], exit: Exit = :done }
+data Outcome {
+  output: Text,
+  said_once: Text? = none,  // a line of the output that no later command can print again
+  warnings: List<Text> = [],
+  exit: Exit = :done,
+}
 
 fn today() -> time.Date { zone.local(system.time_zone()).to_local(Clock.now()).date }
 
@@ -115,12 +120,18 @@ fn pick(edit mill: Mill, order: Code) -> Outcome {
       == outdates_a_list((old mill).account_of(order), mill.account_of(order))
   }
 
+  earlier = mill.account_of(order).picked_codes()
   mill.pick(order)
   account = mill.account_of(order)
-  list = reports.picking_list(account, order)
+  notice = reports.void_notice(order, earlier, account.picked_codes())
+  prove (notice is not none) == outdates_a_list((old mill).account_of(order), account)
+  var list = reports.picking_list(account, order)
+  if notice is some(line) { list = "{line}\n{list}" }
+  prove list.starts_with(if notice is none { "Picking list" } else { "VOID" })
+
   missing = account.missing(order)
-  if missing == 0 { return Outcome { output: list } }
-  Outcome { output: list + reports.shortage_line(missing), exit: :short }
+  if missing == 0 { return Outcome { output: list, said_once: notice } }
+  Outcome { output: list + reports.shortage_line(missing), said_once: notice, exit: :short }
 }
 
 fn reprint(mill: Mill, order: Code) -> Text {
@@ -245,6 +256,7 @@ fn main() -> u8 {
   var exit_code = outcome.exit.code
   io.write_stdout(outcome.output) catch e {
     exit_code = complain(:trouble, "the command was carried out, but its output was lost: {e}")
+    if outcome.said_once is some(line) { warn([line]) }
   }
 
   warn(outcome.warnings)

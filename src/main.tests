@@ -687,3 +687,40 @@ test "a pick that swaps an order's rolls voids the earlier list" with scenarios 
     for command in ["list A1", "pick A1"] { expect_output(command, list) }
   })
 }
+
+test "a short list stands until a roll is added, and then there's nothing to put back"
+    with scenarios {
+  with_shade(() => {
+    given_a_short_pick()
+    expect run_command("pick A1").stdout.starts_with("Picking list")
+    given(["add-roll R2 50 0.5 0 50"])
+    expect run_command("pick A1") == CommandResult {
+      exit_code: 3,
+      stdout: """
+        {void_a1}
+        Picking list for order A1
+        Acme approved navy: L* 50.00, a* 0.00, b* 0.00, within 1.00.
+        This is the first delivery.
+
+        Roll     L*    a*    b*  Meters  From sample  From previous
+        R1    50.00  0.90  0.00   30.00         0.90              -
+        R2    50.00  0.50  0.00   50.00         0.50              -
+
+        Picked: 2 rolls, 80.00 m. The order needs 100.00 m.
+        These rolls differ from one another by up to 0.40.
+        SHORT: 20.00 m of matching cloth is missing.
+
+        """,
+    }
+  })
+}
+
+test "the rolls to put back are sorted, and leave out those that stay" with scenarios {
+  with_shade(() => {
+    given([approve_navy, "order A1 Acme navy 100"])
+    given(["add-roll R4 50 0.9 0 10", "add-roll R2 50 0 0 20", "add-roll R1 50 0.9 0 10"])
+    expect run_command("pick A1").exit_code == 3
+    given(["add-roll R3 50 0 0 80"])
+    expect run_command("pick A1").stdout.lines().first() == "{void_a1} Put back: R1, R4."
+  })
+}

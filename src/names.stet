@@ -21,6 +21,10 @@ pub Code is FromText {
   }
 }
 
+pub fn sorted_list(codes: Set<Code>) -> Text {
+  codes.keys().sorted().map(code => Text(code)).join(", ")
+}
+
 // Names a customer or a shade. It's kept as it was typed, so compare two with `is_same_name`.
 pub type Name = Text where is_printable(it), "can't be blank or have control characters"
 

@@ -3,7 +3,7 @@ import unicode
 import ./account { Account, Approval, Delivery }
 import ./color { difference, is_within, largest_difference }
 import ./mill { Mill }
-import ./names { Code }
+import ./names { Code, sorted_list }
 import ./rolls { Meters, Roll, Rolls, total_length }
 import ./stock { Outlook }
 
@@ -106,6 +106,8 @@ fn spread_line(pick: Delivery, approval: Approval) -> Text {
 }
 
 pub fn picking_list(account: Account, order: Code) -> Text {
+  claim result.starts_with("Picking list")
+
   var text = "Picking list for order {order}\n{approval_line(account.approval)}"
   previous = account.last_shipment()
   if previous is some(delivery) and delivery.shipped is some(date) {
@@ -119,6 +121,18 @@ pub fn picking_list(account: Account, order: Code) -> Text {
   text.add(delivery_table(pick, account.approval, previous))
   text.add("\nPicked: {amount(pick.rolls)}. The order needs {wanted} m.\n")
   text + spread_line(pick, account.approval)
+}
+
+// Returns none if there was no earlier list, or it still holds.
+pub fn void_notice(order: Code, earlier: Set<Code>, picked: Set<Code>) -> Text? {
+  claim (result is none)
+    == (earlier.is_empty() or every code: Code { earlier.has(code) == picked.has(code) })
+  claim if result is some(line) { line.starts_with("VOID") }
+
+  if earlier.is_empty() or earlier == picked { return none }
+  dropped = earlier.difference(picked)
+  put_back = if dropped.is_empty() { "" } else { " Put back: {sorted_list(dropped)}." }
+  "VOID: the earlier list for order {order} no longer holds.{put_back}"
 }
 
 pub fn shortage_line(missing: Meters) -> Text {
