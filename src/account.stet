@@ -26,6 +26,10 @@ pub data Order { length: Length, is_canceled: Bool = false }
 // Until it has shipped, a delivery is called a pick.
 pub data Delivery { order: Code, rolls: Rolls, shipped: time.Date? }
 
+pub spec fn Delivery.has_exactly(self, codes: Set<Code>) -> Bool {
+  every code: Code { @rolls.has(code) == codes.has(code) }
+}
+
 pub type Account {
   pub readonly approval: Approval,
   pub readonly orders: Map<Code, Order>,    // oldest first

@@ -38,8 +38,8 @@ type Command =
   | pick(order: Code)
   // print an order's picking list again
   | list(order: Code)
-  // confirm that the picked rolls were sent today
-  | ship(order: Code, ShipOptions)
+  // confirm that the picked rolls were sent today, or refuse if other rolls are named
+  | ship(order: Code, rolls: List<Code>, ShipOptions)
   // free the rolls that were picked for an order
   | release(order: Code)
   // cancel what's left of an order
@@ -192,11 +192,12 @@ fn run(file: Path, command: Command) -> Outcome {
       order = spelling.order(mill, typed)
       pick(edit mill, order)
     })
-    :ship(typed, options) => {
+    :ship(typed, typed_rolls, options) => {
       date = today()
       change(file, (edit mill) => {
         order = spelling.order(mill, typed)
-        mill.ship(order, date, options.partial)
+        sent = spelling.rolls(mill, typed_rolls)
+        mill.ship(order, date, options.partial, sent)
         Outcome { output: reports.shipment_receipt(mill.account_of(order), order) }
       })
     }

@@ -387,6 +387,7 @@ table Rival | arguments: Str {
   pick_a    | "pick A1"
   pick_b    | "pick B1"
   ship      | "ship C1"
+  ship_r1   | "ship C1 R1"
   release   | "release C1"
   remove    | "remove-roll R2"
   report    | "orders"
@@ -589,6 +590,7 @@ const uses_of_a_word: List<Text> = [
   "list *",
   "release *",
   "pick *",
+  "ship * * --partial",
   "ship * --partial",
   "cancel *",
   "history * *",
@@ -722,5 +724,70 @@ test "the rolls to put back are sorted, and leave out those that stay" with scen
     expect run_command("pick A1").exit_code == 3
     given(["add-roll R3 50 0 0 80"])
     expect run_command("pick A1").stdout.lines().first() == "{void_a1} Put back: R1, R4."
+  })
+}
+
+const not_a1s_rolls = "those aren't the rolls that are picked for order A1"
+
+test "rolls that are named ship only if they're exactly the picked ones" with scenarios {
+  with_shade(() => {
+    given_a_short_pick()
+    given(["add-roll R2 50 -0.2 0 50", "add-roll R3 50 -0.2 0 50", "pick A1"])
+    for (codes, difference) in [
+      ("R1", "Given but not picked: R1. Picked but not given: R2, R3"),
+      ("R1 R2 --partial", "Given but not picked: R1. Picked but not given: R3"),
+      ("--partial R2 R2", "Picked but not given: R3"),
+      ("R3 R2 R1 i9 İ9", "Given but not picked: I9, R1"),
+    ] {
+      expect_refusal("ship A1 {codes}", "{not_a1s_rolls}. {difference}")
+    }
+
+    expect_output(
+      "ship A1 r3 R2 R3",
+      "Shipped order A1 to Acme: 2 rolls, 100.00 m. The order is complete.",
+    )
+  })
+}
+
+test "the other reasons not to ship come before the wrong rolls" with scenarios {
+  with_shade(() => {
+    given_a_short_pick()
+    given(["order A2 Acme navy 5"])
+    expect_refusal("ship A9 R9", "there's no order A9")
+    expect_refusal("ship A2 R9", "no rolls are picked for order A2")
+    for code in ["R9", "R1"] {
+      expect_refusal(
+        "ship A1 {code}",
+        "order A1 has 70.00 m still to pick. To send what's picked, add --partial",
+      )
+    }
+
+    given(["ship A1 R1 --partial", "cancel A1"])
+    expect_refusal("ship A1 R9", "order A1 has been shipped or canceled")
+  })
+}
+
+test "a roll that left can be named in any of its spellings, and counts once" with scenarios {
+  with_shade(() => {
+    given([approve_navy, "add-roll '{spellings[0]}' 50 0 0 5", "order A1 Acme navy 5", "pick A1"])
+    expect_output(
+      "ship A1 '{spellings.join("' '")}'",
+      "Shipped order A1 to Acme: 1 roll, 5.00 m. The order is complete.",
+    )
+  })
+}
+
+test "of two rolls that look alike in an older file, only the picked one ships" with scenarios {
+  with_shade(() => {
+    given([approve_navy, "add-roll I1 60 0 0 5", "add-roll X1 50 0 0 5", "add-roll R2 50 0 0 5"])
+    given(["order A1 Acme navy 10", "pick A1"])
+    saved = read_file("shade.json") else panic("it was saved")
+    write_file("shade.json", saved.replace("X1", "İ1"))
+    other = each("R2", "\u{feff}R2")
+    expect_refusal(
+      "ship A1 I1 {other}",
+      "{not_a1s_rolls}. Given but not picked: I1. Picked but not given: İ1",
+    )
+    given(["ship A1 İ1 {other}"])
   })
 }

@@ -368,14 +368,29 @@ pub fn Mill.release(edit self, order: Code) {
 }
 
 // Confirms that an order's pick has left. After a partial shipment, the rest of the order stays
-// open.
-pub fn Mill.ship(edit self, order: Code, date: time.Date, may_be_partial: Bool) {
+// open. `sent` is the rolls that left, or is empty if nobody named them.
+pub fn Mill.ship(
+  edit self,
+  order: Code,
+  date: time.Date,
+  may_be_partial: Bool,
+  sent: Set<Code> = Set(),
+) {
   // A picked order can ship if it's covered. One that's short ships only on purpose.
   claim succeeds == any account in old @accounts {
     account.still_to_ship(order) > 0
-      and account.pick()?.order == order
+      and account.pick() is some(pick)
+      and pick.order == order
       and (may_be_partial or account.uncovered(order) == 0)
+      and (sent.is_empty() or pick.has_exactly(sent))
   }
+
+  // If the rolls that left are named, just those are recorded, or nothing is.
+  claim if succeeds and not sent.is_empty() {
+    @account_of(order).last_shipment() is some(shipment) and shipment.has_exactly(sent)
+  }
+
+  claim if fails { identical(self, old self) }
 
   // The rolls that were picked become the shipment that the next delivery has to match.
   claim every at, account in old @accounts {
@@ -390,6 +405,11 @@ pub fn Mill.ship(edit self, order: Code, date: time.Date, may_be_partial: Bool) 
   at = @find_pick(order)
   missing = @accounts[at].missing(order)
   if missing > 0 and not may_be_partial { fail Refusal.order_is_short(order, missing) }
+  picked = @accounts[at].picked_codes()
+  if not sent.is_empty() and sent != picked {
+    fail Refusal.wrong_rolls(order, sent.difference(picked), picked.difference(sent))
+  }
+
   @accounts[at].ship(date)
 }
 

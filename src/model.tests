@@ -361,12 +361,25 @@ fn pick(edit mill: Mill, edit model: Model, code: Int) {
   expect_picking_list(mill, model, code)
 }
 
-fn ship(edit mill: Mill, edit model: Model, code: Int, partial: Bool) {
+// Often none are named. Otherwise they're the picked rolls, give or take one.
+fn some_rolls_named(model: Model, code: Int, edit rng: random.Rng) -> List<Int> {
+  if rng.below(2) == 0 { return [] }
+  var named = model.rolls_at(:promised(code))
+  rng.shuffle(edit named)
+  if rng.below(5) == 0 { _ = named.pop() }
+  if rng.below(5) == 0 { named.push(rng.below(model.rolls.size + 1)) }
+  named
+}
+
+fn ship(edit mill: Mill, edit model: Model, code: Int, named: [Int], partial: Bool) {
   length = model.promised_length(code)
-  may_ship =
-    length > 0 and model.order(code) is some(order) and (partial or length >= order.outstanding)
+  may_ship = length > 0
+    and model.order(code) is some(order)
+    and (partial or length >= order.outstanding)
+    and (named.is_empty() or Set.of(named) == Set.of(model.rolls_at(:promised(code))))
   date = time.date(Moment.epoch() + 24h * model.shipments.size)
-  expect is_allowed(() => mill.ship(code_of(code), date, partial)) == may_ship
+  sent = Set.of(named.map(at => code_of(at)))
+  expect is_allowed(() => mill.ship(code_of(code), date, partial, sent)) == may_ship
   if not may_ship { return }
 
   edit shipped = model.orders.first_where(each => each.code == code) else panic("it has rolls")
@@ -415,7 +428,10 @@ fn take_step(edit mill: Mill, edit model: Model, edit rng: random.Rng) {
     16 => remove_roll(edit mill, edit model, rng.below(model.rolls.size + 1))
     17..=20 => add_order(edit mill, edit model, edit rng)
     21..=29 => pick(edit mill, edit model, code)
-    30..=37 => ship(edit mill, edit model, code, partial: rng.below(3) > 0)
+    30..=37 => {
+      named = some_rolls_named(model, code, edit rng)
+      ship(edit mill, edit model, code, named, partial: rng.below(3) > 0)
+    }
     38 => release(edit mill, edit model, code)
     else => cancel(edit mill, edit model, code)
   }

@@ -1,4 +1,4 @@
-import ./names { Code, Name }
+import ./names { Code, Name, sorted_list }
 import ./rolls { Meters }
 
 // A request that the mill's records don't allow. Nothing is saved after one.
@@ -13,6 +13,7 @@ pub type Refusal =
   | no_such_order(Code)
   | order_is_closed(Code)
   | order_is_short(order: Code, missing: Meters)
+  | wrong_rolls(order: Code, not_picked: Set<Code>, not_given: Set<Code>)
   | nothing_picked(Code)
   | another_is_picked(Code)
 
@@ -30,8 +31,16 @@ pub fn Refusal.message(self) -> Text {
     :order_is_closed(order) => "order {order} has been shipped or canceled"
     :order_is_short(order, missing) =>
       "order {order} has {missing} m still to pick. To send what's picked, add --partial"
+    :wrong_rolls(order, not_picked, not_given) =>
+      "those aren't the rolls that are picked for order {order}"
+        + sentence_about("Given but not picked", not_picked)
+        + sentence_about("Picked but not given", not_given)
     :nothing_picked(order) => "no rolls are picked for order {order}"
     :another_is_picked(other) =>
       "ship or release order {other} first, since the next delivery has to match it"
   }
+}
+
+fn sentence_about(label: Str, rolls: Set<Code>) -> Text {
+  if rolls.is_empty() { "" } else { ". {label}: {sorted_list(rolls)}" }
 }

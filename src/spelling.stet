@@ -8,6 +8,18 @@ import ./names { Code, Name, likeness }
 
 pub fn roll(mill: Mill, typed: Code) -> Code { code_among(mill.rolls.keys(), typed) }
 
+// Finds each as `roll` does, but reads through the records at most once, since a shipment can have
+// thousands of rolls. Codes that look alike count once, even if they aren't on record.
+pub fn rolls(mill: Mill, typed: [Code]) -> Set<Code> {
+  if typed.all(code => mill.rolls.has(code)) { return Set.of(typed) }
+  alike = (mill.rolls.keys() + typed).group_by(code => likeness(Text(code)))
+  Set.of(typed.map(code => if mill.rolls.has(code) {
+    code
+  } else {
+    alike[likeness(Text(code))][0]
+  }))
+}
+
 pub fn order(mill: Mill, typed: Code) -> Code {
   code_among(mill.accounts.flat_map(each => each.orders.keys()), typed)
 }

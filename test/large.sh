@@ -37,7 +37,9 @@ check 0 'approved' approve New red 0 200 -200 --tolerance 100
 check 0 'Added order' order A1 C0 navy 50000
 check 0 'Picked: 1,000 rolls, 50000.00 m' pick A1
 check 0 'Picked: 1,000 rolls, 50000.00 m' list A1
-check 0 'The order is complete' ship A1
+picked=$(grep -o '^R[0-9][0-9]*' out)
+check 1 'Given but not picked: X1, X10, ' ship A1 $(seq -f 'X%g' 1 1000)
+check 0 'The order is complete' ship A1 $picked
 check 0 'running out' order A2 C0 navy 1000000
 check 3 'SHORT: 950000.00 m' pick A2
 check 0 '950000.00' orders
