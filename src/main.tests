@@ -791,3 +791,17 @@ test "of two rolls that look alike in an older file, only the picked one ships" 
     given(["ship A1 İ1 {other}"])
   })
 }
+
+test "a short pick of one odd roll doesn't hide the cloth that could replace it" with scenarios {
+  with_shade(() => {
+    given_a_short_pick()
+    given(["order A2 Acme navy 100", "add-roll R2 50 -0.5 0 250", "add-roll R3 50 -0.5 0 250"])
+    expect_output(
+      "stock",
+      """
+        Customer  Shade  Matching  To pick  Usual order  Low by
+        Acme      navy     500.00   170.00       100.00       -
+        """,
+    )
+  })
+}
