@@ -48,8 +48,25 @@ fn outlook(account: Account, free: [Roll]) -> Outlook {
   }
 }
 
+// A covered pick is the previous delivery. Until there is one, the cloth that counts is just what
+// `Mill.pick` would accept.
+spec fn is_stock_for(account: Account, roll: Roll) -> Bool {
+  if account.pick() is some(pick) and account.uncovered(pick.order) == 0 {
+    account.accepts_after(pick, roll)
+  } else {
+    account.matches(roll)
+  }
+}
+
 // Returns an outlook for each account, in the same order.
 pub fn outlooks(mill: Mill) -> List<Outlook> {
+  spec free_cloth = mill.free_rolls().values()
+  claim result.size == mill.accounts.size
+  claim every at, account in mill.accounts {
+    result[at].matching
+      == free_cloth.filter(roll => is_stock_for(account, roll)).sum(roll => roll.length)
+  }
+
   free = mill.free_rolls().values()
   mill.accounts.map(account => outlook(account, free))
 }
