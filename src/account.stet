@@ -156,7 +156,7 @@ pub proof fn the_sample_always_matches(account: Account, roll: Roll) {
 }
 
 // Whether the roll could be in the delivery that follows the latest one, shipped or not.
-pub fn Account.accepts(self, roll: Roll) -> Bool {
+fn Account.accepts(self, roll: Roll) -> Bool {
   claim if @pick() is none { result == @matches(roll) }
 
   @accepts_after(@deliveries.last(), roll)

@@ -89,9 +89,12 @@ fn Model.to_pick(self, order: ModelOrder) -> Int {
 
 // What a buyer's next delivery could be made from, for the stock figures.
 fn Model.stock_for(self, buyer: Buyer) -> Int {
-  picked = @picked_order(buyer) else return @length_of(@matching(buyer, @last_received(buyer)))
-  var previous = @rolls_at(:promised(picked.code))
-  if @to_pick(picked) > 0 { previous += @last_received(buyer) }
+  previous = if @picked_order(buyer) is some(picked) and @to_pick(picked) == 0 {
+    @rolls_at(:promised(picked.code))
+  } else {
+    @last_received(buyer)
+  }
+
   @length_of(@matching(buyer, previous))
 }
 

@@ -1,6 +1,6 @@
 // Compares the cloth that would match each customer's next delivery with what they're likely to
 // need.
-import ./account { Account, Approval }
+import ./account { Account, Approval, Delivery }
 import ./mill { Mill }
 import ./rolls { Meters, Roll }
 
@@ -26,17 +26,22 @@ fn usual_order(account: Account) -> Meters? {
   account.orders.map((_, order) => Meters(order.length)).last_items(recent_orders).max()
 }
 
-// A pick is about to become the previous delivery, so cloth counts only if it matches that. While
-// the pick is short, cloth also has to match the last shipment, or it couldn't make up what's
-// missing.
+// Returns the delivery that cloth in stock has to match. A covered pick is about to become the
+// previous delivery, but a short one may be swapped whole by the next pick.
+fn previous_delivery(account: Account) -> read Delivery? {
+  claim every roll: Roll {
+    account.accepts_after(result, roll) == is_stock_for(account, roll)
+  }
+
+  is_covered = account.pick() is some(pick) and account.missing(pick.order) == 0
+  if is_covered { account.pick() } else { account.last_shipment() }
+}
+
 fn matching_length(account: Account, free: [Roll]) -> Meters {
-  is_short = account.pick() is some(pick) and account.missing(pick.order) > 0
-  free
-    .filter(
-      roll => account.accepts(roll)
-        and (not is_short or account.accepts_after(account.last_shipment(), roll))
-    )
-    .sum(roll => roll.length)
+  claim result == free.filter(roll => is_stock_for(account, roll)).sum(roll => roll.length)
+
+  previous = previous_delivery(account)
+  free.filter(roll => account.accepts_after(previous, roll)).sum(roll => roll.length)
 }
 
 fn outlook(account: Account, free: [Roll]) -> Outlook {
