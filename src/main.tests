@@ -805,3 +805,22 @@ test "a short pick of one odd roll doesn't hide the cloth that could replace it"
     )
   })
 }
+
+fn shared_warning(customer: Str, matching: Str, for_others: Str, shortfall: Str) -> Text {
+  "shade: warning: navy for {customer} is running out. {matching} m matches and others may take "
+    + "{for_others} m of it, which leaves {shortfall} m too little for their open orders and one more.\n"
+}
+
+test "regulars who all count on the same cloth are all warned" with scenarios {
+  with_shade(() => {
+    regulars = ["Acme", "Brook", "Cole"]
+    for at in 1..=3 { given(["add-roll R{at} 50 0 0 50"]) }
+    for customer in regulars {
+      given(["approve {customer} navy 50 0 0 --tolerance 1"])
+      for at in 1..=2 { given(["order {customer}{at} {customer} navy 50"]) }
+    }
+
+    expect run_command("stock").stderr
+      == regulars.map(customer => shared_warning(customer, "150.00", "150.00", "150.00")).join("")
+  })
+}
