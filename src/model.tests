@@ -88,14 +88,30 @@ fn Model.to_pick(self, order: ModelOrder) -> Int {
 }
 
 // What a buyer's next delivery could be made from, for the stock figures.
-fn Model.stock_for(self, buyer: Buyer) -> Int {
+fn Model.stock_for(self, buyer: Buyer) -> List<Int> {
   previous = if @picked_order(buyer) is some(picked) and @to_pick(picked) == 0 {
     @rolls_at(:promised(picked.code))
   } else {
     @last_received(buyer)
   }
 
-  @length_of(@matching(buyer, previous))
+  @matching(buyer, previous)
+}
+
+fn Model.to_pick_for(self, buyer: Buyer) -> Int {
+  @orders.filter(order => order.buyer == buyer).sum(order => @to_pick(order))
+}
+
+fn Model.for_others(self, buyer: Buyer) -> Int {
+  var total = 0, shared_with_any = Set<Int>()
+  for other, _ in @samples {
+    if other == buyer or @to_pick_for(other) == 0 { continue }
+    in_both = Set.of(@stock_for(buyer)).intersection(Set.of(@stock_for(other)))
+    total += min(@to_pick_for(other), @length_of(in_both.keys()))
+    shared_with_any.add_all(in_both)
+  }
+
+  min(total, @length_of(shared_with_any.keys()))
 }
 
 fn hundredths(number: Int) -> Text {
@@ -108,34 +124,40 @@ fn plain_lines(text: Str) -> List<Text> {
 }
 
 fn expect_stock(mill: Mill, model: Model) {
-  var rows = "Customer Shade Matching To pick Usual order Low by\n", warnings = ""
+  var rows = "Customer Shade Matching For others To pick Usual order Low by\n", warnings = ""
   for buyer, _ in model.samples {
     (customer, shade) = buyer.names()
     orders = model.orders.filter(order => order.buyer == buyer)
-    matching = model.stock_for(buyer)
-    to_pick = orders.sum(order => model.to_pick(order))
-    rows.add("{customer} {shade} {hundredths(matching)} {hundredths(to_pick)} ")
+    matching = model.length_of(model.stock_for(buyer))
+    for_others = model.for_others(buyer)
+    to_pick = model.to_pick_for(buyer)
+    rows.add("{customer} {shade} ")
+    for length in [matching, for_others, to_pick] { rows.add("{hundredths(length)} ") }
     if orders.size < 2 {
       rows.add("- -\n")
       continue
     }
 
     usual = orders.last_items(3).map(order => order.length).max() else panic("there are two")
-    low_by = to_pick + usual - matching
+    low_by = to_pick + usual + for_others - matching
     rows.add("{hundredths(usual)} {if low_by > 0 { hundredths(low_by) } else { "-" }}\n")
-    if low_by > 0 {
-      warnings.add(
-        "warning: {shade} for {customer} is running out. {hundredths(matching)} m matches, "
-      )
-      warnings.add(
-        "which is {hundredths(low_by)} m too little for their open orders and one more.\n"
-      )
-    }
+    if low_by <= 0 { continue }
+
+    warnings.add("warning: {shade} for {customer} is running out. {hundredths(matching)} m matches")
+    warnings.add(
+      if for_others == 0 {
+        ", which is"
+      } else {
+        " and others may take {hundredths(for_others)} m of it, which leaves"
+      }
+    )
+
+    warnings.add(" {hundredths(low_by)} m too little for their open orders and one more.\n")
   }
 
   outlooks = stock.outlooks(mill)
-  expect plain_lines(reports.stock_table(outlooks)) == plain_lines(rows)
   expect plain_lines(reports.stock_warnings(outlooks).join("\n")) == plain_lines(warnings)
+  expect plain_lines(reports.stock_table(outlooks)) == plain_lines(rows)
 }
 
 fn expect_open_orders(mill: Mill, model: Model) {
@@ -451,4 +473,17 @@ test "a mill agrees with the plain model, and its records read back" (seed: u32)
 
   for buyer, _ in model.samples { expect_history(mill, model, buyer) }
   expect json.encode(json.decode_saved<Mill>(json.encode(mill))) == json.encode(mill)
+}
+
+// Orders pile up here, so that several buyers often want the same rolls.
+test "the stock warnings agree with the plain model when buyers compete" (seed: u32) {
+  var mill = Mill.new(), model = Model {}, rng = random.new(seed)
+  for _ in 0..12 {
+    approve(edit mill, edit model, edit rng, is_correction: false)
+  }
+
+  for _ in 0..rng.below(60) { add_roll(edit mill, edit model, edit rng) }
+  for _ in 0..rng.below(16) { add_order(edit mill, edit model, edit rng) }
+  for _ in 0..rng.below(3) { pick(edit mill, edit model, rng.below(model.next_code + 1)) }
+  expect_stock(mill, model)
 }
