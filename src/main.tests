@@ -350,9 +350,9 @@ test "a regular customer's stock is watched, whoever uses it up" with scenarios 
     expect run_command("ship B2").stderr == ""
     expect run_command("stock") == CommandResult {
       stdout: """
-        Customer  Shade  Matching  To pick  Usual order  Low by
-        Acme      navy       0.00     0.00        50.00   50.00
-        Brook     blue       0.00     0.00            -       -
+        Customer  Shade  Matching  For others  To pick  Usual order  Low by
+        Acme      navy       0.00        0.00     0.00        50.00   50.00
+        Brook     blue       0.00        0.00     0.00            -       -
 
         """,
       stderr: navy_warning("0.00", "50.00"),
@@ -799,8 +799,8 @@ test "a short pick of one odd roll doesn't hide the cloth that could replace it"
     expect_output(
       "stock",
       """
-        Customer  Shade  Matching  To pick  Usual order  Low by
-        Acme      navy     500.00   170.00       100.00       -
+        Customer  Shade  Matching  For others  To pick  Usual order  Low by
+        Acme      navy     500.00        0.00   170.00       100.00       -
         """,
     )
   })
@@ -820,7 +820,45 @@ test "regulars who all count on the same cloth are all warned" with scenarios {
       for at in 1..=2 { given(["order {customer}{at} {customer} navy 50"]) }
     }
 
-    expect run_command("stock").stderr
+    result = run_command("stock")
+    expect result.exit_code == 0 and result.stdout == """
+      Customer  Shade  Matching  For others  To pick  Usual order  Low by
+      Acme      navy     150.00      150.00   100.00        50.00  150.00
+      Brook     navy     150.00      150.00   100.00        50.00  150.00
+      Cole      navy     150.00      150.00   100.00        50.00  150.00
+
+      """
+    expect result.stderr
       == regulars.map(customer => shared_warning(customer, "150.00", "150.00", "150.00")).join("")
+  })
+}
+
+test "others may take only what they still have to pick, of the rolls that they share"
+    with scenarios {
+  with_shade(() => {
+    for (customer, a) in [("Acme", "0"), ("Brook", "1.5"), ("Cole", "-1.5"), ("Dale", "0")] {
+      given(["approve {customer} navy 50 {a} 0 --tolerance 1"])
+    }
+
+    given(["add-roll R1 50 0 0 200", "add-roll R2 50 0.75 0 40"])
+    given(["add-roll R3 50 -0.75 0 100", "add-roll R4 50 2 0 500"])
+    given(["order A1 Acme navy 150", "order A2 Acme navy 70"])
+
+    // These orders aren't Acme's, but each changes Acme's warning.
+    expect run_command("order B1 Brook navy 300").stderr
+      == shared_warning("Acme", "340.00", "40.00", "70.00")
+    warning = shared_warning("Acme", "340.00", "50.00", "80.00")
+    expect run_command("order C1 Cole navy 10").stderr == warning
+    expect run_command("stock") == CommandResult {
+      stdout: """
+        Customer  Shade  Matching  For others  To pick  Usual order  Low by
+        Acme      navy     340.00       50.00   220.00       150.00   80.00
+        Brook     navy     540.00       40.00   300.00            -       -
+        Cole      navy     100.00      100.00    10.00            -       -
+        Dale      navy     340.00      270.00     0.00            -       -
+
+        """,
+      stderr: warning,
+    }
   })
 }

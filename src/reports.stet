@@ -169,13 +169,14 @@ pub fn history(account: Account) -> Text {
 
 pub fn stock_table(outlooks: [Outlook]) -> Text {
   var rows: List<List<Text>> = [
-    ["Customer", "Shade", "Matching", "To pick", "Usual order", "Low by"],
+    ["Customer", "Shade", "Matching", "For others", "To pick", "Usual order", "Low by"],
   ]
   for outlook in outlooks {
     rows.push([
       outlook.approval.customer,
       outlook.approval.shade,
       "{outlook.matching}",
+      "{outlook.for_others}",
       "{outlook.to_pick}",
       number_cell(outlook.usual_order),
       number_cell(outlook.shortfall()),
@@ -188,7 +189,13 @@ pub fn stock_table(outlooks: [Outlook]) -> Text {
 pub fn stock_warnings(outlooks: [Outlook]) -> List<Text> {
   outlooks.filter_map(outlook => {
     shortfall = try outlook.shortfall()
+    supply = if outlook.for_others == 0 {
+      "{outlook.matching} m matches, which is"
+    } else {
+      "{outlook.matching} m matches and others may take {outlook.for_others} m of it, which leaves"
+    }
+
     "warning: {outlook.approval.shade} for {outlook.approval.customer} is running out. "
-      + "{outlook.matching} m matches, which is {shortfall} m too little for their open orders and one more."
+      + "{supply} {shortfall} m too little for their open orders and one more."
   })
 }

@@ -1,8 +1,10 @@
 // Compares the cloth that would match each customer's next delivery with what they're likely to
 // need.
+import bitset { BitSet }
 import ./account { Account, Approval, Delivery }
 import ./mill { Mill }
 import ./rolls { Meters, Roll }
+import ./sharing { Demand }
 
 const orders_to_be_regular = 2
 const recent_orders = 3
@@ -10,6 +12,7 @@ const recent_orders = 3
 pub data Outlook {
   approval: Approval,
   matching: Meters,      // in free rolls, which may match other customers too
+  for_others: Meters,    // of that, what other accounts' open orders may take
   to_pick: Meters,       // for open orders
   usual_order: Meters?,  // none unless the customer is a regular
 }
@@ -17,7 +20,11 @@ pub data Outlook {
 // Returns how much more matching cloth a regular customer needs for their open orders and one more.
 // Returns none if they have enough, or aren't a regular.
 pub fn Outlook.shortfall(self) -> Meters? {
-  needed = @to_pick + try @usual_order
+  // A regular is low just when matching cloth, less what others may take, won't cover those orders.
+  claim (result is not none)
+    == (@usual_order is some(one_more) and @matching - @for_others < @to_pick + one_more)
+
+  needed = @to_pick + @for_others + try @usual_order
   if @matching < needed { needed - @matching } else { none }
 }
 
@@ -37,20 +44,21 @@ fn previous_delivery(account: Account) -> read Delivery? {
   if is_covered { account.pick() } else { account.last_shipment() }
 }
 
-fn matching_length(account: Account, free: [Roll]) -> Meters {
-  claim result == free.filter(roll => is_stock_for(account, roll)).sum(roll => roll.length)
+// Some of the free rolls, by their positions, and their total length.
+data Cloth { rolls: BitSet, length: Meters }
+
+fn matching_cloth(account: Account, free: [Roll]) -> Cloth {
+  claim result.length == free.filter(roll => is_stock_for(account, roll)).sum(roll => roll.length)
 
   previous = previous_delivery(account)
-  free.filter(roll => account.accepts_after(previous, roll)).sum(roll => roll.length)
-}
-
-fn outlook(account: Account, free: [Roll]) -> Outlook {
-  Outlook {
-    approval: account.approval,
-    matching: matching_length(account, free),
-    to_pick: account.orders.keys().sum(order => account.missing(order)),
-    usual_order: usual_order(account),
+  var cloth = Cloth { rolls: BitSet.new(), length: 0 }
+  for at, roll in free {
+    if not account.accepts_after(previous, roll) { continue }
+    cloth.rolls.add(at)
+    cloth.length += roll.length
   }
+
+  cloth
 }
 
 // A covered pick is the previous delivery. Until there is one, the cloth that counts is just what
@@ -73,5 +81,16 @@ pub fn outlooks(mill: Mill) -> List<Outlook> {
   }
 
   free = mill.free_rolls().values()
-  mill.accounts.map(account => outlook(account, free))
+  matching = mill.accounts.map(account => matching_cloth(account, free))
+  to_pick = mill.accounts.map(account => account.orders.keys().sum(order => account.missing(order)))
+  demands =
+    List.filled_by(matching.size, at => Demand { rolls: matching[at].rolls, to_pick: to_pick[at] })
+  for_others = sharing.for_others(demands, free)
+  List.filled_by(mill.accounts.size, at => Outlook {
+    approval: mill.accounts[at].approval,
+    matching: matching[at].length,
+    for_others: for_others[at],
+    to_pick: to_pick[at],
+    usual_order: usual_order(mill.accounts[at]),
+  })
 }
