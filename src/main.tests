@@ -862,3 +862,12 @@ test "others may take only what they still have to pick, of the rolls that they 
     }
   })
 }
+
+fn started(file: Str) -> Text { "shade: started new records in {file}.\n" }
+
+test "the first roll in a folder says that it started new records" with scenarios {
+  with_shade(() => {
+    expect run_command("--data mill.json add-roll R1 50 0 0 60")
+      == CommandResult { stdout: "Added roll R1, 60.00 m.\n", stderr: started("mill.json") }
+  })
+}
