@@ -871,3 +871,21 @@ test "the first roll in a folder says that it started new records" with scenario
       == CommandResult { stdout: "Added roll R1, 60.00 m.\n", stderr: started("mill.json") }
   })
 }
+
+test "any command says that it started records just when it did, and names the file as given"
+    with scenarios {
+  with_shade(() => {
+    file = each("shade.json", "././our mill.json")
+    option = if file == "shade.json" { "" } else { "--data '{file}'" }
+    command = uses_of_a_word[each(0..uses_of_a_word.size)].replace("*", "X")
+    for arguments in [command] + reads + ["add-roll R9 50 0 0 5", command] {
+      was_missing = read_file(file) is none
+      errors = run_command("{option} {arguments}").stderr
+      if was_missing and read_file(file) is not none {
+        expect errors == started(file)
+      } else {
+        expect not errors.contains("started")
+      }
+    }
+  })
+}

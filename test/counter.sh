@@ -2,8 +2,11 @@
 # Twenty people pick orders at once with the built program, and there are rolls for only ten.
 set -eu
 
-for n in $(seq 1 10); do "$PROGRAM" add-roll "R$n" 50 0 0 50 > /dev/null & done
+for n in $(seq 1 10); do "$PROGRAM" add-roll "R$n" 50 0 0 50 > /dev/null 2> "errors$n" & done
 wait
+# Only one of those created the file.
+[ "$(cat errors* | grep -c 'started new records')" = 1 ]
+
 for n in $(seq 1 20); do
   "$PROGRAM" approve "customer$n" navy 50 0 0 --tolerance 1 > /dev/null
   "$PROGRAM" order "A$n" "customer$n" navy 50 > /dev/null
