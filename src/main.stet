@@ -84,6 +84,7 @@ data Outcome {
   output: Text,
   said_once: Text? = none,  // a line of the output that no later command can print again
   warnings: List<Text> = [],
+  created_file: Bool = false,
   exit: Exit = :done,
 }
 
@@ -91,12 +92,14 @@ fn today() -> time.Date { zone.local(system.time_zone()).to_local(Clock.now()).d
 
 // Saves a change, and adds the warnings about stock that it caused or altered.
 fn change<E>(file: Path, apply: readonly fn(edit Mill) -> Outcome fails E) -> Outcome {
-  storage.change(file, (edit mill) => {
+  saved = storage.change(file, (edit mill) => {
     known = Set.of(reports.stock_warnings(stock.outlooks(mill)))
     outcome = apply(edit mill)
     warnings = reports.stock_warnings(stock.outlooks(mill)).filter(line => not known.has(line))
     Outcome { ..outcome, warnings }
   })
+
+  Outcome { ..saved.answer, created_file: saved.created_file }
 }
 
 spec fn outdates_a_list(before: Account, after: Account) -> Bool {
@@ -252,6 +255,12 @@ fn main() -> u8 {
       zone.UnknownZone(unknown) => complain(:trouble, "{unknown}")
       io.Error(cause) => complain(:trouble, "{cause}")
     }
+  }
+
+  if outcome.created_file {
+    // A Path doesn't always print as it was typed.
+    name: Text = if options.data is some(named) { named.text() } else { file.display() }
+    warn(["started new records in {name}."])
   }
 
   var exit_code = outcome.exit.code

@@ -15,6 +15,13 @@ fn expect_output(command: Str, lines: Str) {
   expect run_command(command) == CommandResult { stdout: "{lines}\n" }
 }
 
+fn started(file: Str) -> Text { "shade: started new records in {file}.\n" }
+
+fn expect_first_output(command: Str, lines: Str) {
+  expect run_command(command)
+    == CommandResult { stdout: "{lines}\n", stderr: started("shade.json") }
+}
+
 fn expect_refusal(command: Str, message: Str) {
   before = read_file("shade.json")
   expect run_command(command) == CommandResult { exit_code: 1, stderr: "shade: {message}\n" }
@@ -23,7 +30,7 @@ fn expect_refusal(command: Str, message: Str) {
 
 test "rolls are entered, listed and removed" with scenarios {
   with_shade(() => {
-    expect_output("add-roll r2 52.1 -3.25 14 60.5 --fabric twill", "Added roll R2, 60.50 m.")
+    expect_first_output("add-roll r2 52.1 -3.25 14 60.5 --fabric twill", "Added roll R2, 60.50 m.")
     given(["add-roll R1 50 0 0 40", "add-roll R3 50 0 0 10"])
     expect_output("remove-roll r3", "Removed roll R3.")
     expect_output(
@@ -75,7 +82,10 @@ fn navy_warning(matching: Str, shortfall: Str) -> Text {
 
 test "orders are entered, listed and canceled" with scenarios {
   with_shade(() => {
-    expect_output(approve_navy, "Acme approved navy: L* 50.00, a* 0.00, b* 0.00, within 1.00.")
+    expect_first_output(
+      approve_navy,
+      "Acme approved navy: L* 50.00, a* 0.00, b* 0.00, within 1.00.",
+    )
     expect_output("orders", "There are no open orders.")
     expect_output("order a1 ACME Navy 120", "Added order A1, 120.00 m.")
     given(["order A2 Acme navy 5", "order A3 Acme navy 7.5"])
@@ -862,8 +872,6 @@ test "others may take only what they still have to pick, of the rolls that they 
     }
   })
 }
-
-fn started(file: Str) -> Text { "shade: started new records in {file}.\n" }
 
 test "the first roll in a folder says that it started new records" with scenarios {
   with_shade(() => {

@@ -5,6 +5,9 @@ import ./mill { Mill }
 
 pub data Damaged { reason: Text }
 
+// `answer` is what the change returned.
+pub data Saved<T> { answer: T, created_file: Bool }
+
 fn decode(saved: [u8]) -> Mill {
   json.decode_saved<Mill>(saved) catch e { fail Damaged { reason: "{e}" } }
 }
@@ -13,18 +16,18 @@ fn decode(saved: [u8]) -> Mill {
 // news.
 pub fn load(file: Path) -> Mill { decode(io.read(file)) }
 
-// Saves all of a change, or none of it if it fails, and returns what `apply` returned. Other runs
-// wait their turn, so two of them never see the same roll as free.
-pub fn change<T: Owned, E>(file: Path, apply: readonly fn(edit Mill) -> T fails E) -> T {
+// Saves all of a change, or none of it if it fails. Other runs wait their turn, so two of them
+// never see the same roll as free.
+pub fn change<T: Owned, E>(file: Path, apply: readonly fn(edit Mill) -> T fails E) -> Saved<T> {
   claim never uses files except [io.update]
   claim io.update.calls.size <= 1
 
-  var answer: T? = none
+  var done: Saved<T>? = none
   io.update(file, contents => {
     var mill = if contents is some(saved) { decode(saved) } else { Mill.new() }
-    answer = apply(edit mill)
+    done = Saved { answer: apply(edit mill), created_file: contents is none }
     json.encode(mill).into_bytes()
   })
 
-  answer.take() else panic("an update that succeeds has called its function")
+  done.take() else panic("an update that succeeds has called its function")
 }
