@@ -1,7 +1,9 @@
 # Notes
 
 ## Open questions
-There are none.
+1. **Should `For others` allow for rolls being taken whole?** It doesn't: another line may take at most
+   its `To pick`. But an order for 10 m can take a roll of 100 m, so a regular who needed the other
+   90 m is warned only by that pick.
 
 ## Rules that must always hold
 1. Every roll that a customer is promised or sent is within tolerance of the sample that they
@@ -33,7 +35,8 @@ There are none.
 - A short order keeps the rolls that it was given. Picking it again chooses afresh, and may swap
   them. Picking a covered order again changes nothing.
 - When `pick` adds or drops rolls of an order that had some, its first line says that the earlier list
-  is VOID, and names any rolls to put back, sorted. `list` never prints that line.
+  is VOID, and names any rolls to put back, sorted. `list` never prints that line, so if the output is
+  lost, it goes to standard error. A released order has no rolls, so its next pick has no such line.
 - `ship` refuses roll codes that aren't exactly the picked rolls, even with `--partial`, and names
   each that differs. A repeated code counts once. Its other refusals come first.
 - `list` ends a short order's list with its SHORT line, or with PICK AGAIN once more matching cloth
@@ -52,7 +55,8 @@ There are none.
 - A command that creates the file says so on standard error, with the file's name as it was given.
 - A roll matches only a sample of the same fabric. One with no fabric matches only a sample with none.
 - Case, invisible characters and extra spaces don't matter in any name or code, and i, ı, İ and I are
-  one letter. Accents and punctuation do matter. Rolls, orders and fabrics print in capitals.
+  one letter. So İ5 is refused if there's a roll I5. Accents and punctuation do matter. Rolls, orders
+  and fabrics print in capitals.
 - If an older file has two names or codes that differ only in those ways, they stay separate, and
   each is reached by its own spelling.
 - A shipped roll's code can't be used again. An order that's canceled before any shipment is

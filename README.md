@@ -11,13 +11,14 @@ Colors are CIELAB L\*, a\* and b\*, and lengths are meters. Both take up to two 
 
 ```console
 $ shade approve Acme navy 24.5 3.1 -18.2 --tolerance 1
+shade: started new records in shade.json.
 Acme approved navy: L* 24.50, a* 3.10, b* -18.20, within 1.00.
 $ shade add-roll R1 25.1 3.2 -18.0 60
 Added roll R1, 60.00 m.
 $ shade order A1 Acme navy 60
 Added order A1, 60.00 m.
 $ shade pick A1 > picking-list.txt
-$ shade ship A1
+$ shade ship A1 R1
 Shipped order A1 to Acme: 1 roll, 60.00 m. The order is complete.
 $ shade add-roll R2 24.8 3.1 -18.1 55
 Added roll R2, 55.00 m.
@@ -47,13 +48,13 @@ R3 is close enough to the sample, but too far from what Acme last received, so i
 | `remove-roll ROLL` | Takes a free roll out of stock. |
 | `approve CUSTOMER SHADE L A B --tolerance DELTA` | Enters an approved sample. `--correct` replaces one that has no orders. |
 | `order ORDER CUSTOMER SHADE METERS` | Enters an order. |
-| `pick ORDER` | Promises matching rolls to it, and prints the picking list. |
+| `pick ORDER` | Promises matching rolls to it, and prints the picking list. If that changes the rolls that it had, the first line says VOID, and which to put back. |
 | `list ORDER` | Prints that list again. If the order is short and more cloth matches now, it says so. |
-| `ship ORDER` | Confirms that the rolls were sent today. `--partial` ships a short order and keeps the rest open. |
+| `ship ORDER [ROLL...]` | Confirms that the rolls were sent today. If you name the rolls that left, it's refused unless they're exactly the picked ones. `--partial` ships a short order and keeps the rest open. |
 | `release ORDER` | Frees its rolls, and keeps it open. |
 | `cancel ORDER` | Frees its rolls, and cancels what hasn't shipped. |
 | `rolls`, `orders` | List the free rolls, and the open orders. |
-| `stock` | Shows how much free cloth matches each customer, and who is running low. |
+| `stock` | Shows how much free cloth matches each customer, how much of it others may take, and who is running low. |
 | `history CUSTOMER SHADE` | Prints each shipment, with its rolls' colors. |
 
 If the mill weaves several kinds of cloth, give `--fabric NAME` to `add-roll` and `approve`. The
@@ -78,8 +79,10 @@ edit that keeps them, such as deleting a free roll, isn't noticed.
   that were free or already the order's own. The report ends with that length if it's above 0, and
   only then counts as short. No free roll matches an order that's left short.
 - An open order can always be picked, unless another is picked for that customer's shade.
-- An open order with a pick ships just when it's covered or `--partial` is given, and its rolls
-  become the previous delivery.
+- The report of `pick` begins with VOID just when the order had rolls, and one has come or gone.
+- An open order with a pick ships just when it's covered or `--partial` is given, and the rolls that
+  are named, if any, are exactly the picked ones. Just those rolls become the previous delivery. A
+  refused `ship` changes nothing.
 - Without `--correct`, `approve` is refused only if that customer has approved that shade. `order` is
   refused only if its code is in use or its shade isn't approved, and it goes to that customer's shade.
 - An order keeps its promised rolls until it is itself picked again, shipped, released or canceled.
@@ -91,6 +94,10 @@ edit that keeps them, such as deleting a free roll, isn't noticed.
 - The line on how far a pick's rolls differ says CAUTION just when two are beyond the tolerance.
 - `list` ends a short order's list with the missing length, or asks for a new pick if a free roll
   matches.
+- Unless a customer has a covered pick, `Matching` is the length of the free rolls that `pick` would
+  accept for them. With a covered pick, it's those that match the sample and that pick.
+- A regular counts as low just when `Matching`, less `For others`, is below `To pick` plus
+  `Usual order`. Working out those last three, and printing the warning, is only tested.
 - A command writes the file at most once, and only by the standard library's locked update.
 
 **Where the proofs stop.** They're about the records in memory. That a command passes on what was
@@ -106,9 +113,9 @@ a command that crashes, as it would if a total of lengths overflowed.
   search isn't exhaustive, so it can miss the closest group. When an order needs nearly all of the
   only rolls that are within tolerance of one another, it can print a CAUTION that another choice
   would have avoided.
-- The command line, the messages, and which warnings count as new.
+- The command line, the messages and the rolls that they name, and which warnings count as new.
 - Saving, through crashes, power cuts and several people working at once.
 
-With 50,000 rolls and 500 customers, a command takes about 0.2 s, and picking 1,000 rolls out of
-2,000 that match takes about 2 s. Picking 5,000 out of 10,000 takes 30 to 50 s, and 20,000 out of
-25,000 about 4 minutes. Other changes wait meanwhile.
+With 50,000 rolls and 500 customers, a command takes about 0.2 s, or up to 1 s if they all have orders
+for the same cloth. Picking 1,000 rolls out of 2,000 that match takes about 2 s, 5,000 out of 10,000
+takes 30 to 50 s, and 20,000 out of 25,000 about 4 minutes. Other changes wait meanwhile.
