@@ -1,14 +1,13 @@
 # Notes
 
 ## Open questions
-1. **Should `For others` allow for rolls being taken whole?** It doesn't: another line may take at most
-   its `To pick`. But an order for 10 m can take a roll of 100 m, so a regular who needed the other
-   90 m is warned only by that pick.
+1. **Should `list` print the LATER lines of a short order that got no rolls at all?** It doesn't: it
+   still refuses an order with no rolls, since exit codes were to stay as they are. `pick` prints them.
 
 ## Rules that must always hold
 1. Every roll that a customer is promised or sent is within tolerance of the sample that they
    approved, and of every roll in their previous delivery of that shade.
-2. No roll is promised twice.
+2. No length of cloth is promised twice.
 3. If matching cloth runs short, I'm told exactly how much is missing. I'm never told that it's
    short while a matching roll is free.
 4. The sample and the tolerance stay put while an order is open, and for good after a delivery.
@@ -19,6 +18,9 @@
 9. `pick` never changes an order's rolls without saying so.
 10. A regular is warned just when matching cloth, less what others may take, won't cover their open
     orders and one more.
+11. An order with a limit is never promised or sent more than that, counting all its deliveries.
+12. Cutting neither makes nor loses cloth: a piece and its rest add up to the roll, with its color and
+    fabric, and releasing gives the whole roll back.
 
 ## Other rules
 - The difference between two colors is the straight distance between them in CIELAB (ΔE\*ab, 1976).
@@ -26,17 +28,30 @@
 - The rolls of one delivery needn't be within tolerance of one another. The closest group that's found
   is preferred, and if two of its rolls are beyond the tolerance, the picking list says CAUTION. That
   isn't a shortage. The search needn't find the closest group there is.
-- A roll is never cut. An order may get more than it asked for, and a closer color counts for more
-  than a smaller surplus.
+- An order may get more than it asked for, and a closer color counts for more than a smaller surplus.
+  A limit makes no difference to which rolls are chosen.
+- An order's limit is its length plus the `--over` percentage, rounded down to 0.01 m. An order with
+  no limit is never cut.
+- If the chosen rolls would take an order beyond its limit, the longest is cut, or of equals the first
+  in sorted order, so that the order gets exactly what it still needs. Reaching the limit needs no
+  cut, and a short pick is never cut. No piece or rest is too short to be made.
+- The piece's code is its roll's, a slash, and the lowest number from 1 that `add-roll` would accept.
+  The rest keeps the roll's code. The piece stands in its roll's place in every report and for `ship`.
+- Until it ships, a cut is only planned. The whole roll is held, and `add-roll` and `remove-roll` refuse
+  both codes. `release` and `cancel` free the roll whole, and the piece's code is unused again. Once it
+  has shipped, the rest is an ordinary free roll.
 - A customer has one picked order for each shade at a time, since whichever ships first is the
   other's previous delivery. A partial shipment counts as a previous delivery too.
 - The missing length is what's still to ship, less all the matching rolls that are free or promised to
-  that order.
+  that order. The rest of a planned cut isn't free, so it doesn't count, and doesn't lead to PICK AGAIN.
+- A short order's `pick` and `list` have a LATER line for each such rest that matches the sample and
+  the last shipment. They're sorted by roll, just before the SHORT or PICK AGAIN line.
 - A short order keeps the rolls that it was given. Picking it again chooses afresh, and may swap
   them. Picking a covered order again changes nothing.
 - When `pick` adds or drops rolls of an order that had some, its first line says that the earlier list
-  is VOID, and names any rolls to put back, sorted. `list` never prints that line, so if the output is
-  lost, it goes to standard error. A released order has no rolls, so its next pick has no such line.
+  is VOID, and names any rolls to put back, sorted. A roll that's to be cut isn't one of those. `list`
+  never prints that line, so if the output is lost, it goes to standard error. A released order has no
+  rolls, so its next pick has no such line.
 - `ship` refuses roll codes that aren't exactly the picked rolls, even with `--partial`, and names
   each that differs. A repeated code counts once. Its other refusals come first.
 - `list` ends a short order's list with its SHORT line, or with PICK AGAIN once more matching cloth
@@ -45,9 +60,11 @@
 - A regular has ordered a shade twice or more. Their `Usual order` is the longest of their last three.
 - `Matching` counts a free roll for every customer whom it matches. A covered pick counts as the
   previous delivery. While a pick is short, the last shipment does, whatever the pick holds.
+- `stock` and the warnings count the rest of a planned cut as a free roll, for every line.
 - Every other line of `stock`, regular or not, may take the smaller of its `To pick` and the length of
   the rolls in both lines' `Matching`. `For others` is the sum, but at most the length of the rolls
-  that the line shares with any other that has something to pick.
+  that the line shares with any other that has something to pick. That holds whether or not an
+  order has a limit, though one for 10 m with no limit can take a roll of 100 m.
 - A regular's `Low by` is `To pick` plus `Usual order` plus `For others`, less `Matching`, if that's
   above 0. Their warning gives `For others` unless it's 0.
 - A command that changes the records prints the warnings that are new or different, whoever they're
@@ -62,5 +79,5 @@
 - A shipped roll's code can't be used again. An order that's canceled before any shipment is
   forgotten, so its code can, and it doesn't count toward being a regular.
 - A shipment can't be undone, and there are no returns. A new sample needs a new shade name.
-- L\* is from 0 to 100, a\* and b\* from -200 to 200, a tolerance from 0 to 100, and a length from
-  0.01 to 1,000,000 m. A third decimal place is rejected, not rounded.
+- L\* is from 0 to 100, a\* and b\* from -200 to 200, a tolerance and `--over` from 0 to 100, and a
+  length from 0.01 to 1,000,000 m. A third decimal place is rejected, not rounded.
