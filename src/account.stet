@@ -21,7 +21,17 @@ pub fn Approval.is_for(self, customer: Name, shade: Name) -> Bool {
   is_same_name(@customer, customer) and is_same_name(@shade, shade)
 }
 
-pub data Order { length: Length, is_canceled: Bool = false }
+pub type Percentage = Decimal(2)
+pub type Overrun = Percentage where 0 <= it <= 100, "has to be from 0 to 100"
+
+// `over` is how far the order may run over its length, or none if it has no limit.
+pub data Order { length: Length, over: Overrun? = none, is_canceled: Bool = false }
+
+// The most that all of an order's deliveries may come to.
+pub fn Order.limit(self) -> Meters? {
+  over = try @over
+  @length + Meters.units(@length.units * over.units / 10_000)
+}
 
 // Until it has shipped, a delivery is called a pick.
 pub data Delivery { order: Code, rolls: Rolls, shipped: time.Date? }
@@ -183,7 +193,7 @@ pub fn Account.correct(edit self, approval: Approval) {
   @approval = approval
 }
 
-pub fn Account.add_order(edit self, code: Code, length: Length) { @orders[code] = Order { length } }
+pub fn Account.add_order(edit self, code: Code, order: Order) { @orders[code] = order }
 
 // Chooses rolls for the order from those that are free, and returns them. If none match, there's no
 // pick.

@@ -4,7 +4,7 @@ import io
 import system
 import time
 import zone
-import ./account { Account, Approval }
+import ./account { Account, Approval, Overrun }
 import ./color { Axis, Color, Lightness, Tolerance }
 import ./mill { Mill }
 import ./names { Code, Name }
@@ -33,7 +33,7 @@ type Command =
   // enter the sample that a customer approved
   | approve(customer: Name, shade: Name, l: Lightness, a: Axis, b: Axis, ApproveOptions)
   // enter an order for an approved shade
-  | order(order: Code, customer: Name, shade: Name, meters: Length)
+  | order(order: Code, customer: Name, shade: Name, meters: Length, OrderOptions)
   // promise matching rolls to an order, and print its picking list
   | pick(order: Code)
   // print an order's picking list again
@@ -63,6 +63,10 @@ data ApproveOptions {
   correct: Bool,         // replace a mistyped sample that hasn't been ordered yet
 }
 
+data OrderOptions {
+  over: Overrun?,  // cut a roll if the order would run over by more than this
+}
+
 data ShipOptions {
   partial: Bool,  // ship an order that's short, and keep the rest open
 }
@@ -70,6 +74,7 @@ data ShipOptions {
 Options is cli.Cli { data as "--data FILE", command as "COMMAND" }
 RollOptions is cli.Cli { fabric as "--fabric NAME" }
 ApproveOptions is cli.Cli { tolerance as "--tolerance DELTA", fabric as "--fabric NAME" }
+OrderOptions is cli.Cli { over as "--over PERCENT" }
 ShipOptions is cli.Cli
 
 table Exit | code: u8 {
@@ -185,11 +190,11 @@ fn run(file: Path, command: Command) -> Outcome {
       if correct { mill.correct_approval(approval) } else { mill.approve(approval) }
       Outcome { output: reports.approval_line(approval) }
     })
-    :order(typed, typed_customer, typed_shade, length) => change(file, (edit mill) => {
+    :order(typed, typed_customer, typed_shade, length, options) => change(file, (edit mill) => {
       order = spelling.order(mill, typed)
       (customer, shade) = spelling.account(mill, typed_customer, typed_shade)
-      mill.add_order(order, customer, shade, length)
-      Outcome { output: "Added order {order}, {length} m.\n" }
+      mill.add_order(order, customer, shade, length, options.over)
+      Outcome { output: reports.order_receipt(mill.account_of(order), order) }
     })
     :pick(typed) => change(file, (edit mill) => {
       order = spelling.order(mill, typed)

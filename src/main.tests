@@ -94,9 +94,9 @@ test "orders are entered, listed and canceled" with scenarios {
     expect_output(
       "orders",
       """
-        Order  Customer  Shade  Ordered  Shipped  Picked  To pick
-        A2     Acme      navy      5.00     0.00    0.00     5.00
-        A3     Acme      navy      7.50     0.00    0.00     7.50
+        Order  Customer  Shade  Ordered  At most  Shipped  Picked  To pick
+        A2     Acme      navy      5.00        -     0.00    0.00     5.00
+        A3     Acme      navy      7.50        -     0.00    0.00     7.50
         """,
     )
     expect_refusal("order a2 Acme navy 5", "order A2 has been entered already")
@@ -895,5 +895,30 @@ test "any command says that it started records just when it did, and names the f
         expect not errors.contains("started")
       }
     }
+  })
+}
+
+test "an order's limit is its length and a percentage more, rounded down" with scenarios {
+  with_shade(() => {
+    (typed, length, limit) = each(
+      ("50 --over 5", "50.00", "52.50"),
+      ("33.33 --over 7.5", "33.33", "35.82"),
+      ("50 --over 0", "50.00", "50.00"),
+      ("50 --over 1e1", "50.00", "55.00"),  // read as every other number is
+      ("0.01 --over 99.99", "0.01", "0.01"),
+      ("1000000 --over 100", "1000000.00", "2000000.00"),
+    )
+    given([approve_navy])
+    expect_output("order A1 Acme navy {typed}", "Added order A1, {length} m, at most {limit} m.")
+    expect run_command("orders").stdout.lines()[1].words().list()[3..5] == [length, limit]
+  })
+}
+
+test "a percentage that can't be right is rejected" with scenarios {
+  with_shade(() => {
+    given([approve_navy])
+    percent = each("-0.01", "100.01", "5.001", "5%", "1e-3", "x", "''", "")
+    expect run_command("order A1 Acme navy 50 --over {percent}").exit_code == 2
+    expect_output("orders", "There are no open orders.")
   })
 }

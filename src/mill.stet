@@ -4,7 +4,7 @@ part mill_lemmas
 import json { Json }
 import time
 import unicode { name_key }
-import ./account { Account, Approval, Order }
+import ./account { Account, Approval, Order, Overrun }
 import ./names { Code, Name }
 import ./refusal { Refusal }
 import ./rolls { Length, Meters, Roll, Rolls, a_part_is_no_longer, length_of }
@@ -228,20 +228,27 @@ pub fn Mill.correct_approval(edit self, approval: Approval) {
   @accounts[at].correct(approval)
 }
 
-pub fn Mill.add_order(edit self, order: Code, customer: Name, shade: Name, length: Length) {
+pub fn Mill.add_order(
+  edit self,
+  order: Code,
+  customer: Name,
+  shade: Name,
+  length: Length,
+  over: Overrun? = none,
+) {
   // An order needs an approved sample and a code that no customer's order has, and nothing else.
   claim succeeds == ((old self).has_approval(customer, shade) and not (old self).has_order(order))
 
   // It goes to the account for that customer's shade.
   claim every account in @accounts {
     if succeeds and account.approval.is_for(customer, shade) {
-      account.orders.get(order) == Order { length }
+      account.orders.get(order) == Order { length, over }
     }
   }
 
   if @accounts.any(account => account.orders.has(order)) { fail Refusal.order_exists(order) }
   at = @find_account(customer, shade)
-  @accounts[at].add_order(order, length)
+  @accounts[at].add_order(order, Order { length, over })
 }
 
 pub fn Mill.account_with_pick(self, order: Code) -> read Account { @accounts[@find_pick(order)] }

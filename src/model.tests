@@ -4,7 +4,7 @@
 import json
 import random
 import time
-import ./account { Approval }
+import ./account { Approval, Overrun, Percentage }
 import ./color { Color, Reading }
 import ./mill { Mill }
 import ./names { Code }
@@ -21,7 +21,7 @@ data ModelRoll { fabric: Code?, point: Point, length: Int, place: Place = :free 
 // One customer's one shade.
 type Buyer = acme_navy | acme_red | brook_navy | brook_red
 data Sample { customer: Text, shade: Text, fabric: Code?, point: Point, tolerance: Int }
-data ModelOrder { code: Int, buyer: Buyer, length: Int, outstanding: Int }
+data ModelOrder { code: Int, buyer: Buyer, length: Int, limit: Int?, outstanding: Int }
 data Shipment { order: Int, buyer: Buyer, rolls: List<Int>, date: time.Date }
 
 data Model {
@@ -166,8 +166,10 @@ fn expect_open_orders(mill: Mill, model: Model) {
     (customer, shade) = buyer.names()
     for order in model.orders.filter(each => each.buyer == buyer and each.outstanding > 0) {
       shipped = order.length - order.outstanding
-      lengths = [order.length, shipped, model.promised_length(order.code), model.to_pick(order)]
-      rows.push("{order.code} {customer} {shade} {lengths.map(each => hundredths(each)).join(" ")}")
+      ordered = "{hundredths(order.length)} {order.limit.map(limit => hundredths(limit)) else "-"}"
+      lengths = [shipped, model.promised_length(order.code), model.to_pick(order)]
+      progress = lengths.map(each => hundredths(each)).join(" ")
+      rows.push("{order.code} {customer} {shade} {ordered} {progress}")
     }
   }
 
@@ -350,13 +352,16 @@ fn add_order(edit mill: Mill, edit model: Model, edit rng: random.Rng) {
   (typed_customer, typed_shade) =
     (some_spelling(customer, edit rng), some_spelling(shade, edit rng))
   length = some_length(1 + rng.below(16), edit rng)
+  over: Int? = if rng.below(2) == 0 { none } else { one_of([0, 1, 750, 2500, 10_000], edit rng) }
+  percent = over.map(units => Overrun(Percentage.units(units)))
   may_order = model.samples.has(buyer) and model.order(code) is none
   expect may_order == is_allowed(
-    () => mill.add_order(code_of(code), typed_customer, typed_shade, Meters.units(length))
+    () => mill.add_order(code_of(code), typed_customer, typed_shade, Meters.units(length), percent)
   )
   if not may_order { return }
 
-  model.orders.push(ModelOrder { code, buyer, length, outstanding: length })
+  limit = over.map(units => length * (10_000 + units) / 10_000)
+  model.orders.push(ModelOrder { code, buyer, length, limit, outstanding: length })
   model.next_code = max(model.next_code, code + 1)
 }
 

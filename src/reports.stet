@@ -49,9 +49,15 @@ pub fn free_rolls(mill: Mill) -> Text {
   "{columns(rows, 2)}Free: {amount(free)}\n"
 }
 
+pub fn order_receipt(account: Account, code: Code) -> Text {
+  order = account.orders[code]
+  at_most = if order.limit() is some(limit) { ", at most {limit} m" } else { "" }
+  "Added order {code}, {order.length} m{at_most}.\n"
+}
+
 pub fn open_orders(mill: Mill) -> Text {
   var rows: List<List<Text>> = [
-    ["Order", "Customer", "Shade", "Ordered", "Shipped", "Picked", "To pick"],
+    ["Order", "Customer", "Shade", "Ordered", "At most", "Shipped", "Picked", "To pick"],
   ]
   for account in mill.accounts {
     for code, order in account.orders {
@@ -61,6 +67,7 @@ pub fn open_orders(mill: Mill) -> Text {
         account.approval.customer,
         account.approval.shade,
         "{order.length}",
+        number_cell(order.limit()),
         "{account.shipped_length(code)}",
         "{account.picked_length(code)}",
         "{account.missing(code)}",
