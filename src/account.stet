@@ -3,6 +3,7 @@
 import json { Json }
 import time
 import ./color { Color, Tolerance, is_within }
+import ./cutting { Cut }
 import ./grouping { Target }
 import ./names { Code, Name, is_same_name }
 import ./picking
@@ -33,8 +34,17 @@ pub fn Order.limit(self) -> Meters? {
   @length + Meters.units(@length.units * over.units / 10_000)
 }
 
-// Until it has shipped, a delivery is called a pick.
-pub data Delivery { order: Code, rolls: Rolls, shipped: time.Date? }
+// Until it has shipped, a delivery is called a pick. If a roll is cut, `rolls` has its piece.
+pub data Delivery { order: Code, rolls: Rolls, cut: Cut? = none, shipped: time.Date? }
+
+// All the cloth that's promised to an order, or has been sent for it.
+pub spec fn given_to(order: Code, deliveries: [Delivery]) -> Meters {
+  deliveries.sum(delivery => if delivery.order == order {
+    length_of(delivery.rolls.entry_list())
+  } else {
+    Meters(0)
+  })
+}
 
 pub spec fn Delivery.has_exactly(self, codes: Set<Code>) -> Bool {
   every code: Code { @rolls.has(code) == codes.has(code) }
@@ -65,6 +75,23 @@ pub type Account {
     not delivery.rolls.is_empty() and @orders.has(delivery.order)
   }
   claim every at in 1..@deliveries.size { @deliveries[at - 1].shipped is not none }
+  // An order is never promised or sent more than its limit, counting all its deliveries.
+  // allow(slow-guard): every change already adds up each order's deliveries, for the stock warnings.
+  claim every code, order in @orders {
+    if order.limit() is some(limit) { given_to(code, @deliveries) <= limit }
+  }
+  // A piece stands in its roll's place.
+  claim every delivery in @deliveries {
+    if delivery.cut is some(cut) {
+      delivery.rolls.get(cut.piece_code) == cut.piece() and not delivery.rolls.has(cut.code)
+    }
+  }
+  // A cut is planned only for an order with a limit, and gives it exactly what was ordered.
+  claim if @deliveries.last() is some(last) and last.shipped is none and last.cut is not none {
+    @orders.get(last.order) is some(order)
+      and order.over is not none
+      and given_to(last.order, @deliveries) == order.length
+  }
 
 pub Account is Json
 
@@ -76,6 +103,12 @@ pub fn Account.new(approval: Approval) -> Account {
 pub fn Account.pick(self) -> read Delivery? {
   last = try @deliveries.last()
   if last.shipped is none { last } else { none }
+}
+
+// Rolls are cut at dispatch, so until then the pick holds the rest too.
+pub fn Account.planned_cut(self) -> read Cut? {
+  pick = try @pick()
+  try pick.cut
 }
 
 pub fn Account.picked_codes(self) -> Set<Code> {
@@ -193,11 +226,15 @@ pub fn Account.correct(edit self, approval: Approval) {
   @approval = approval
 }
 
-pub fn Account.add_order(edit self, code: Code, order: Order) { @orders[code] = order }
+pub fn Account.add_order(edit self, code: Code, order: Order) {
+  require not @orders.has(code)
+
+  @orders[code] = order
+}
 
 // Chooses rolls for the order from those that are free, and returns them. If none match, there's no
-// pick.
-pub fn Account.add_pick(edit self, order: Code, free: Rolls) -> Rolls {
+// pick. If they'd go beyond its limit one is cut, and its piece gets a code that isn't `on_record`.
+pub fn Account.add_pick(edit self, order: Code, free: Rolls, on_record: Rolls) -> Rolls {
   require @orders.has(order), @pick() is none
   claim every code, roll in result { free.get(code) == roll }
   claim if result.is_empty() {
@@ -217,11 +254,16 @@ pub fn Account.add_pick(edit self, order: Code, free: Rolls) -> Rolls {
   }
 
   matching = free.filter((_, roll) => @accepts(roll))
-  chosen = picking.choose(matching, @target(), @outstanding(order))
-  if not chosen.is_empty() {
-    @deliveries.push(Delivery { order, rolls: chosen, shipped: none })
+  wanted = @outstanding(order)
+  var chosen = picking.choose(matching, @target(), wanted), cut: Cut? = none
+  if chosen.is_empty() { return chosen }
+
+  length = total_length(chosen)
+  if @orders[order].limit() is some(limit) and @shipped_length(order) + length > limit {
+    cut = cutting.cut_longest(edit chosen, length - wanted, on_record)
   }
 
+  @deliveries.push(Delivery { order, rolls: chosen, cut, shipped: none })
   chosen
 }
 

@@ -131,7 +131,7 @@ fn pick(edit mill: Mill, order: Code) -> Outcome {
   earlier = mill.account_of(order).picked_codes()
   mill.pick(order)
   account = mill.account_of(order)
-  notice = reports.void_notice(order, earlier, account.picked_codes())
+  notice = reports.void_notice(order, earlier, account.picked_codes(), account.planned_cut()?.code)
   prove (notice is not none) == outdates_a_list((old mill).account_of(order), account)
   var list = reports.picking_list(account, order)
   if notice is some(line) { list = "{line}\n{list}" }

@@ -922,3 +922,147 @@ test "a percentage that can't be right is rejected" with scenarios {
     expect_output("orders", "There are no open orders.")
   })
 }
+
+// Order A1, for 50 m, is to be cut from R1, which has 500 m. Brook wants 100 m of the same shade.
+fn given_a_roll_to_cut() {
+  given([approve_navy, "approve Brook navy 50 0 0 --tolerance 1", "add-roll R1 50 0.2 0 500"])
+  given(["order A1 Acme navy 50 --over 5", "order B1 Brook navy 100"])
+}
+
+test "a roll is cut if the order would go beyond its limit, and the piece ships" with scenarios {
+  with_shade(() => {
+    given_a_roll_to_cut()
+    table_rows = """
+      Roll     L*    a*    b*  Meters  From sample  From previous
+      R1/1  50.00  0.20  0.00   50.00         0.20              -
+
+      """
+    for command in ["pick A1", "list A1", "pick A1"] {
+      expect_output(command, """
+        Picking list for order A1
+        Acme approved navy: L* 50.00, a* 0.00, b* 0.00, within 1.00.
+        This is the first delivery.
+
+        {table_rows}
+        Picked: 1 roll, 50.00 m. The order needs 50.00 m.
+        CUT: take 50.00 m from roll R1 and label it R1/1. The other 450.00 m stays as R1.
+        """)
+    }
+
+    expect_refusal(
+      "ship A1 R1",
+      "{not_a1s_rolls}. Given but not picked: R1. Picked but not given: R1/1",
+    )
+    expect_refusal("ship A1 R1 R1/1", "{not_a1s_rolls}. Given but not picked: R1")
+    expect_output(each("ship A1", "ship A1 r1/1", "ship A1 R1/\u{200b}1"), """
+      Shipped order A1 to Acme: 1 roll, 50.00 m. The order is complete.
+      Roll R1 is back in stock with 450.00 m.
+      """)
+    expect run_command("history Acme navy").stdout.ends_with("1 roll, 50.00 m\n{table_rows}")
+    expect run_command("rolls").stdout.ends_with("Free: 1 roll, 450.00 m\n")
+
+    given(["order A2 Acme navy 20 --over 0"])
+    expect run_command("pick A2").stdout
+      .ends_with("label it R1/2. The other 430.00 m stays as R1.\n")
+    given(["ship A2", "remove-roll R1"])
+    expect_refusal("add-roll R1/1 50 0 0 5", "roll R1/1 has been entered already")
+  })
+}
+
+test "a piece is sorted by its own code, and the other rolls go whole" with scenarios {
+  with_shade(() => {
+    given([approve_navy, "add-roll R3 50 0.1 0 12", "add-roll R2 50 0.3 0 12"])
+    given(["add-roll R1 50 0.2 0 11.83", "add-roll R2/1 50 5 0 40"])
+    given(["order A1 Acme navy 33.33 --over 7.5"])
+    expect_output(
+      "pick A1",
+      """
+        Picking list for order A1
+        Acme approved navy: L* 50.00, a* 0.00, b* 0.00, within 1.00.
+        This is the first delivery.
+
+        Roll     L*    a*    b*  Meters  From sample  From previous
+        R1    50.00  0.20  0.00   11.83         0.20              -
+        R2/2  50.00  0.30  0.00    9.50         0.30              -
+        R3    50.00  0.10  0.00   12.00         0.10              -
+
+        Picked: 3 rolls, 33.33 m. The order needs 33.33 m.
+        These rolls differ from one another by up to 0.20.
+        CUT: take 9.50 m from roll R2 and label it R2/2. The other 2.50 m stays as R2.
+        """,
+    )
+  })
+}
+
+test "a limit covers all of an order's deliveries, and reaching it needs no cut" with scenarios {
+  with_shade(() => {
+    (meters, last_line) = each(
+      ("22.5", "Picked: 1 roll, 22.50 m. The order needs 20.00 m."),
+      ("22.51", "CUT: take 20.00 m from roll R2 and label it R2/1. The other 2.51 m stays as R2."),
+    )
+    given([approve_navy, "add-roll R1 50 0 0 30", "order A1 Acme navy 50 --over 5"])
+    expect run_command("pick A1").exit_code == 3
+    given(["ship A1 --partial", "add-roll R2 50 0 0 {meters}"])
+    expect run_command("pick A1").stdout.lines().last() == last_line
+  })
+}
+
+test "a roll that's to be cut is held whole, and is freed whole" with scenarios {
+  with_shade(() => {
+    given_a_roll_to_cut()
+    given(["pick A1"])
+    expect run_command("pick B1").exit_code == 3
+    expect run_command("rolls").stdout.ends_with("Free: 0 rolls, 0.00 m\n")
+    for code in ["R1", "R1/1"] {
+      expect_refusal("add-roll \u{feff}{code} 50 0 0 5", "roll {code} has been entered already")
+      expect_refusal("remove-roll {code}", "roll {code} belongs to order A1")
+    }
+
+    given([each("release A1", "cancel A1")])
+    expect run_command("rolls").stdout.ends_with("Free: 1 roll, 500.00 m\n")
+    given(["add-roll R1/1 50 0 0 5"])
+  })
+}
+
+test "a cut that's released leaves no trace in the records" with scenarios {
+  with_shade(() => {
+    given_a_roll_to_cut()
+    write_file("plain.json", read_file("shade.json") else panic("it was saved"))
+    more_rolls = ["add-roll R2 50 0 0 5", "add-roll R3 50 0 0 5"]
+    given(["pick A1"] + more_rolls + ["release A1"])
+    for command in more_rolls { given(["--data plain.json {command}"]) }
+    expect read_file("shade.json") == read_file("plain.json")
+  })
+}
+
+test "a void list doesn't ask to put back the roll that's to be cut" with scenarios {
+  with_shade(() => {
+    (a, put_back) = each(("0", ""), ("0.9", " Put back: R2."))
+    given([approve_navy, "add-roll R1 50 0 0 60", "add-roll R2 50 {a} 0 30"])
+    given(["order A1 Acme navy 100 --over 0"])
+    expect run_command("pick A1").exit_code == 3
+    given(["add-roll R3 50 0 0 {if put_back == "" { 20 } else { 50 }}"])
+    list = run_command("pick A1").stdout
+    expect list.starts_with("{void_a1}{put_back}\n")
+    expect list.ends_with("from roll R1 and label it R1/1. The other 10.00 m stays as R1.\n")
+  })
+}
+
+test "a file whose cut or limit was edited is rejected" with scenarios {
+  with_shade(() => {
+    given_a_roll_to_cut()
+    given(["pick A1"])
+    saved = read_file("shade.json") else panic("it was saved")
+    (before, after) = each(
+      (`"length":450.00`, `"length":450.01`),              // more cloth than the roll had
+      (`"length":500.00`, `"length":50.00`),               // nothing left over
+      (`"piece_length":50.00`, `"piece_length":49.00`),    // not the piece that's promised
+      (`,"R1":{"account":0,"delivery":0}`, ""),            // the rest is free too soon
+      (`"length":50.00,"over"`, `"length":40.00,"over"`),  // beyond the limit
+      (`"over":5.00,`, ""),                                // no limit
+    )
+    write_file("shade.json", saved.replace(before, after))
+    result = run_command("orders")
+    expect result.exit_code == 2 and result.stderr.starts_with("shade: the data file is damaged")
+  })
+}

@@ -12,6 +12,7 @@ import ./rolls { Length, Meters, Roll, Rolls, a_part_is_no_longer, length_of }
 // The delivery that has a roll, by its position in `accounts` and in that account's `deliveries`.
 pub data Holder { account: Size, delivery: Size }
 
+// While a cut is planned, `rolls` has its piece and its rest, and the pick holds both.
 pub type Mill {
   pub readonly rolls: Rolls,                // free, promised and shipped
   pub readonly holders: Map<Code, Holder>,  // a roll that isn't here is free
@@ -19,6 +20,8 @@ pub type Mill {
 }
   // Every roll in a delivery is one that was entered, and that delivery is its only holder.
   claim every at, account in @accounts { holds_its_rolls(account, at, @rolls, @holders) }
+  // So is the rest of a roll that's to be cut, which is all of it but the piece.
+  claim every at, account in @accounts { holds_its_rest(account, at, @rolls, @holders) }
   // No roll is held back for a delivery that doesn't have it.
   claim every code, holder in @holders { has_roll(@accounts, holder, code) }
   // A customer has one account for each shade, so its last shipment is what they last received.
@@ -83,6 +86,20 @@ spec fn holds_its_rolls(
   }
 }
 
+spec fn holds_its_rest(
+  account: Account,
+  at: Int,
+  rolls: Rolls,
+  holders: Map<Code, Holder>,
+) -> Bool {
+  if account.planned_cut() is some(cut) {
+    rolls.get(cut.code) == cut.rest()
+      and holders.get(cut.code) is some(holder)
+      and holder.account == at
+      and holder.delivery == account.deliveries.size - 1
+  }
+}
+
 // No roll is promised twice: two deliveries that share a roll are the same delivery.
 pub proof fn no_roll_is_promised_twice(mill: Mill, code: Code, first: Holder, second: Holder) {
   claim if has_roll(mill.accounts, first, code) and has_roll(mill.accounts, second, code) {
@@ -93,7 +110,7 @@ pub proof fn no_roll_is_promised_twice(mill: Mill, code: Code, first: Holder, se
 spec fn has_roll(accounts: [Account], holder: Holder, code: Code) -> Bool {
   accounts.get(holder.account) is some(account)
     and account.deliveries.get(holder.delivery) is some(delivery)
-    and delivery.rolls.has(code)
+    and (delivery.rolls.has(code) or delivery.shipped is none and delivery.cut?.code == code)
 }
 
 pub Mill is Json { is_saved = true }
@@ -102,6 +119,7 @@ pub Mill is Json { is_saved = true }
 // tests Mill's others in one pass, since comparing every two accounts would slow each command.
 pub type SavedMill { rolls: Rolls, holders: Map<Code, Holder>, accounts: List<Account> }
   claim every at, account in @accounts { holds_its_rolls(account, at, @rolls, @holders) }
+  claim every at, account in @accounts { holds_its_rest(account, at, @rolls, @holders) }
   claim every code, holder in @holders { has_roll(@accounts, holder, code) }
 
 pub SavedMill is Json
@@ -320,8 +338,13 @@ fn Mill.add_pick(edit self, at: Size, order: Code) {
     @rolls.entry_list().filter(entry => not @holders.has(entry.key)),
   )
   holder = Holder { account: at, delivery: @accounts[at].deliveries.size }
-  chosen = @accounts[at].add_pick(order, free)
+  chosen = @accounts[at].add_pick(order, free, @rolls)
   hold(edit @holders, chosen, holder)
+  if @accounts[at].planned_cut() is some(cut) {
+    @rolls[cut.code] = cut.rest()
+    @rolls[cut.piece_code] = cut.piece()
+    @holders[cut.code] = holder
+  }
 
   prove every code, roll in chosen { @rolls.get(code) == roll and not (old @holders).has(code) }
   prove every code, earlier in old @holders { @holders.get(code) == earlier }
@@ -354,6 +377,11 @@ spec fn drops_pick(before: Mill, after: Mill, at: Size) -> Bool {
 fn Mill.drop_pick(edit self, at: Size) {
   require at < @accounts.size, @accounts[at].pick() is not none
   claim drops_pick(old self, self, at)
+
+  if @accounts[at].planned_cut() is some(cut) {
+    @rolls[cut.code] = cut.roll
+    @rolls.retain((code, _) => code != cut.piece_code)  // Their order breaks ties in a pick.
+  }
 
   @accounts[at].drop_pick()
   dropped = Holder { account: at, delivery: @accounts[at].deliveries.size }
@@ -417,6 +445,7 @@ pub fn Mill.ship(
     fail Refusal.wrong_rolls(order, sent.difference(picked), picked.difference(sent))
   }
 
+  if @accounts[at].planned_cut() is some(cut) { @holders.swap_remove(cut.code) }
   @accounts[at].ship(date)
 }
 

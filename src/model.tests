@@ -13,10 +13,19 @@ import ./reports
 import ./rolls { Meters, Roll }
 import ./stock
 
-// Colors and lengths are in hundredths. A roll's code is its position, and an order's is a number.
+// Colors and lengths are in hundredths. A roll is known by its position, and an order by a number.
+// A roll that's to be cut stays whole until its piece ships.
 data Point { l: Int, a: Int, b: Int }
-type Place = free | promised(order: Int) | shipped | removed
-data ModelRoll { fabric: Code?, point: Point, length: Int, place: Place = :free }
+type Place = free | promised(order: Int) | to_cut(order: Int) | shipped | removed
+
+data ModelRoll {
+  code: Code,
+  fabric: Code?,
+  point: Point,
+  length: Int,
+  place: Place = :free,
+  piece: Int? = none,
+}
 
 // One customer's one shade.
 type Buyer = acme_navy | acme_red | brook_navy | brook_red
@@ -49,7 +58,14 @@ fn Point.color(self) -> Color {
   Color { l: Reading.units(@l), a: Reading.units(@a), b: Reading.units(@b) }
 }
 
+fn ModelRoll.entered(self) -> Roll {
+  Roll { fabric: @fabric, color: @point.color(), length: Meters.units(@length) }
+}
+
 fn code_of(number: Int) -> Code { Code("{number}") }
+
+// A position that has no roll yet stands for a code that isn't on record.
+fn Model.roll_code(self, at: Int) -> Code { @rolls.get(at)?.code else code_of(at) }
 
 fn Model.order(self, code: Int) -> ModelOrder? { @orders.first_where(order => order.code == code) }
 
@@ -81,6 +97,47 @@ fn Model.matching(self, buyer: Buyer, previous: [Int]) -> List<Int> {
 
 fn Model.move_rolls(edit self, code: Int, to: Place) {
   for at in @rolls_at(:promised(code)) { @rolls[at].place = to }
+}
+
+// Returns the roll that's to be cut for an order, and its piece.
+fn Model.cut_for(self, code: Int) -> (Int, Int)? {
+  whole = try @rolls_at(:to_cut(code)).first()
+  (whole, @rolls[whole].piece else panic("it's to be cut"))
+}
+
+fn Model.plan_cut(edit self, order: ModelOrder) {
+  limit = order.limit else return
+  chosen = @rolls_at(:promised(order.code))
+  if order.length - order.outstanding + @length_of(chosen) <= limit { return }
+
+  longest = chosen.map(at => @rolls[at].length).max()
+  whole = chosen.filter(at => @rolls[at].length == longest).sorted_by(at => @rolls[at].code)[0]
+  var number = 1
+  while @rolls.any(
+    roll => roll.place != :removed and roll.code == Code("{@rolls[whole].code}/{number}")
+  ) {
+    number += 1
+  }
+
+  piece = ModelRoll {
+    ..@rolls[whole],
+    code: Code("{@rolls[whole].code}/{number}"),
+    length: order.outstanding - @length_of(chosen.filter(at => at != whole)),
+  }
+
+  at = @rolls.find_where(roll => roll.code == piece.code) else @rolls.size
+  if at == @rolls.size { @rolls.push(piece) } else { @rolls[at] = piece }
+  @rolls[whole].place = :to_cut(order.code)
+  @rolls[whole].piece = at
+}
+
+fn Model.free_rolls_of(edit self, code: Int) {
+  if @cut_for(code) is some((whole, piece)) {
+    @rolls[whole].place = :free
+    @rolls[piece].place = :removed
+  }
+
+  @move_rolls(code, :free)
 }
 
 fn Model.to_pick(self, order: ModelOrder) -> Int {
@@ -196,8 +253,8 @@ fn Model.amount(self, rolls: [Int]) -> Text {
 
 fn Model.roll_table(self, buyer: Buyer, rolls: [Int], previous: [Int]) -> Text {
   var rows = "Roll L* a* b* Meters From sample From previous\n"
-  for at in rolls.sorted_by(at => "{at}") {
-    ModelRoll { point, length, .. } = @rolls[at]
+  for at in rolls.sorted_by(at => @rolls[at].code) {
+    ModelRoll { code, point, length, .. } = @rolls[at]
     numbers = [point.l, point.a, point.b, length, furthest([point], [@samples[buyer].point])]
     from_previous = if previous.is_empty() {
       "-"
@@ -205,7 +262,7 @@ fn Model.roll_table(self, buyer: Buyer, rolls: [Int], previous: [Int]) -> Text {
       hundredths(furthest([point], @points(previous)))
     }
 
-    rows.add("{at} {numbers.map(number => hundredths(number)).join(" ")} {from_previous}\n")
+    rows.add("{code} {numbers.map(number => hundredths(number)).join(" ")} {from_previous}\n")
   }
 
   rows
@@ -242,6 +299,14 @@ fn expect_picking_list(mill: Mill, model: Model, code: Int) {
     list.add("CAUTION: {sentence}, which is beyond the tolerance.")
   } else if rolls.size > 1 {
     list.add("{sentence}.")
+  }
+
+  if model.cut_for(code) is some((whole, piece)) {
+    (roll, part) = (model.rolls[whole], model.rolls[piece])
+    list.add("\nCUT: take {hundredths(part.length)} m from roll {roll.code} and label it ")
+    list.add(
+      "{part.code}. The other {hundredths(roll.length - part.length)} m stays as {roll.code}."
+    )
   }
 
   printed = reports.picking_list(mill.account_of(code_of(code)), code_of(code))
@@ -293,25 +358,20 @@ fn some_spelling(name: Text, edit rng: random.Rng) -> Text {
 fn add_roll(edit mill: Mill, edit model: Model, edit rng: random.Rng) {
   at = if rng.below(10) == 0 { rng.below(model.rolls.size + 1) } else { model.rolls.size }
   roll = ModelRoll {
+    code: model.roll_code(at),
     fabric: some_fabric(edit rng),
     point: some_point(edit rng),
     length: some_length(2 + rng.below(5), edit rng),
   }
 
-  entered = Roll {
-    fabric: roll.fabric,
-    color: roll.point.color(),
-    length: Meters.units(roll.length),
-  }
-
   is_unused = at == model.rolls.size or model.rolls[at].place == :removed
-  expect is_allowed(() => mill.add_roll(code_of(at), entered)) == is_unused
+  expect is_allowed(() => mill.add_roll(roll.code, roll.entered())) == is_unused
   if at == model.rolls.size { model.rolls.push(roll) } else if is_unused { model.rolls[at] = roll }
 }
 
 fn remove_roll(edit mill: Mill, edit model: Model, at: Int) {
   is_free = model.rolls.get(at)?.place == :free
-  expect is_allowed(() => mill.remove_roll(code_of(at))) == is_free
+  expect is_allowed(() => mill.remove_roll(model.roll_code(at))) == is_free
   if is_free { model.rolls[at].place = :removed }
 }
 
@@ -371,7 +431,8 @@ fn pick(edit mill: Mill, edit model: Model, code: Int) {
     == (model.order(code) is some(order)
       and order.outstanding > 0
       and (model.picked_order(order.buyer)?.code else code) == code)
-  ModelOrder { buyer, outstanding, .. } = model.order(code) else return
+  entered = model.order(code) else return
+  ModelOrder { buyer, outstanding, .. } = entered
   if not was_allowed or model.promised_length(code) >= outstanding { return }
 
   model.move_rolls(code, :free)
@@ -380,14 +441,15 @@ fn pick(edit mill: Mill, edit model: Model, code: Int) {
   account = mill.account_of(code_of(code))
   expect account.missing(code_of(code)).units == max(outstanding - available, 0)
 
-  for at, edit roll in model.rolls {
-    if account.pick() is some(chosen) and chosen.rolls.has(code_of(at)) {
-      expect matching.has(at)
-      roll.place = :promised(code)
-    }
+  still_free = mill.free_rolls()
+  for at in model.rolls_at(:free) {
+    if still_free.has(model.rolls[at].code) { continue }
+    expect matching.has(at)
+    model.rolls[at].place = :promised(code)
   }
 
   expect min(model.promised_length(code), outstanding) == min(available, outstanding)
+  model.plan_cut(entered)
   expect_picking_list(mill, model, code)
 }
 
@@ -408,7 +470,7 @@ fn ship(edit mill: Mill, edit model: Model, code: Int, named: [Int], partial: Bo
     and (partial or length >= order.outstanding)
     and (named.is_empty() or Set.of(named) == Set.of(model.rolls_at(:promised(code))))
   date = time.date(Moment.epoch() + 24h * model.shipments.size)
-  sent = Set.of(named.map(at => code_of(at)))
+  sent = Set.of(named.map(at => model.roll_code(at)))
   expect is_allowed(() => mill.ship(code_of(code), date, partial, sent)) == may_ship
   if not may_ship { return }
 
@@ -423,17 +485,21 @@ fn ship(edit mill: Mill, edit model: Model, code: Int, named: [Int], partial: Bo
   })
 
   model.move_rolls(code, :shipped)
+  if model.cut_for(code) is some((whole, piece)) {
+    model.rolls[whole].length -= model.rolls[piece].length
+    model.rolls[whole].place = :free
+  }
 }
 
 fn release(edit mill: Mill, edit model: Model, code: Int) {
   expect is_allowed(() => mill.release(code_of(code))) == (model.promised_length(code) > 0)
-  model.move_rolls(code, :free)
+  model.free_rolls_of(code)
 }
 
 fn cancel(edit mill: Mill, edit model: Model, code: Int) {
   is_open = model.order(code) is some(order) and order.outstanding > 0
   expect is_allowed(() => mill.cancel(code_of(code))) == is_open
-  model.move_rolls(code, :free)
+  model.free_rolls_of(code)
   for edit each in model.orders {
     if each.code == code { each.outstanding = 0 }
   }
@@ -471,7 +537,8 @@ test "a mill agrees with the plain model, and its records read back" (seed: u32)
   var mill = Mill.new(), model = Model {}, rng = random.new(seed)
   for _ in 0..300 {
     take_step(edit mill, edit model, edit rng)
-    expect Set.of(mill.free_rolls().keys()) == Set.of(model.rolls_at(:free).map(at => code_of(at)))
+    free = model.rolls_at(:free).map(at => model.rolls[at])
+    expect mill.free_rolls() == Map.of(free, roll => (roll.code, roll.entered()))
     expect_stock(mill, model)
     expect_open_orders(mill, model)
   }

@@ -2,6 +2,7 @@
 import unicode
 import ./account { Account, Approval, Delivery }
 import ./color { difference, is_within, largest_difference }
+import ./cutting { Cut }
 import ./mill { Mill }
 import ./names { Code, sorted_list }
 import ./rolls { Meters, Roll, Rolls, total_length }
@@ -127,17 +128,25 @@ pub fn picking_list(account: Account, order: Code) -> Text {
   pick = account.pick() else return "{text}No free roll matches. The order needs {wanted} m.\n"
   text.add(delivery_table(pick, account.approval, previous))
   text.add("\nPicked: {amount(pick.rolls)}. The order needs {wanted} m.\n")
-  text + spread_line(pick, account.approval)
+  text.add(spread_line(pick, account.approval))
+  if pick.cut is some(cut) { text.add(cut_line(cut)) }
+  text
+}
+
+pub fn cut_line(cut: Cut) -> Text {
+  "CUT: take {cut.piece_length} m from roll {cut.code} and label it {cut.piece_code}. "
+    + "The other {cut.rest().length} m stays as {cut.code}.\n"
 }
 
 // Returns none if there was no earlier list, or it still holds.
-pub fn void_notice(order: Code, earlier: Set<Code>, picked: Set<Code>) -> Text? {
+pub fn void_notice(order: Code, earlier: Set<Code>, picked: Set<Code>, to_cut: Code?) -> Text? {
   claim (result is none)
     == (earlier.is_empty() or every code: Code { earlier.has(code) == picked.has(code) })
   claim if result is some(line) { line.starts_with("VOID") }
 
   if earlier.is_empty() or earlier == picked { return none }
-  dropped = earlier.difference(picked)
+  var dropped = earlier.difference(picked)
+  if to_cut is some(code) { dropped.swap_remove(code) }
   put_back = if dropped.is_empty() { "" } else { " Put back: {sorted_list(dropped)}." }
   "VOID: the earlier list for order {order} no longer holds.{put_back}"
 }
@@ -153,13 +162,16 @@ pub fn pick_again_line(missing: Meters) -> Text {
 pub fn shipment_receipt(account: Account, order: Code) -> Text {
   shipment = account.last_shipment() else panic("the order has just shipped")
   outstanding = account.outstanding(order)
-  rest = if outstanding == 0 {
+  progress = if outstanding == 0 {
     "The order is complete."
   } else {
     "{outstanding} m is still to be sent."
   }
 
-  "Shipped order {order} to {account.approval.customer}: {amount(shipment.rolls)}. {rest}\n"
+  receipt =
+    "Shipped order {order} to {account.approval.customer}: {amount(shipment.rolls)}. {progress}\n"
+  cut = shipment.cut else return receipt
+  "{receipt}Roll {cut.code} is back in stock with {cut.rest().length} m.\n"
 }
 
 pub fn history(account: Account) -> Text {
