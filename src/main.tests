@@ -1066,3 +1066,30 @@ test "a file whose cut or limit was edited is rejected" with scenarios {
     expect result.exit_code == 2 and result.stderr.starts_with("shade: the data file is damaged")
   })
 }
+
+test "stock counts the rest of a planned cut as if it were free already" with scenarios {
+  with_shade(() => {
+    given_a_roll_to_cut()
+    for command in ["pick A1", "ship A1"] {
+      given([command])
+      expect_output(
+        "stock",
+        """
+          Customer  Shade  Matching  For others  To pick  Usual order  Low by
+          Acme      navy     450.00      100.00     0.00            -       -
+          Brook     navy     450.00        0.00   100.00            -       -
+          """,
+      )
+    }
+  })
+}
+
+test "a regular isn't warned about cloth that's about to come back" with scenarios {
+  with_shade(() => {
+    given_a_roll_to_cut()
+    given(["order B2 Brook navy 175"])
+    expect run_command("pick A1").stderr == ""
+    expect run_command("order A2 Acme navy 0.01").stderr
+      == shared_warning("Brook", "450.00", "0.01", "0.01")
+  })
+}

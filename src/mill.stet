@@ -171,6 +171,12 @@ pub fn Mill.new() -> Mill { Mill { rolls: Map(), holders: Map(), accounts: [] } 
 
 pub fn Mill.free_rolls(self) -> Rolls { @rolls.filter((code, _) => not @holders.has(code)) }
 
+// Whether this is the rest of a planned cut, which will be free once its piece ships.
+pub fn Mill.is_rest(self, code: Code) -> Bool {
+  holder = @holders.get(code) else return false
+  @accounts[holder.account].planned_cut()?.code == code
+}
+
 pub fn Mill.add_roll(edit self, code: Code, roll: Roll) {
   if @rolls.has(code) { fail Refusal.roll_exists(code) }
   @rolls[code] = roll

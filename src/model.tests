@@ -85,11 +85,20 @@ fn Model.last_received(self, buyer: Buyer) -> List<Int> {
   @shipments.last_where(shipment => shipment.buyer == buyer)?.rolls else []
 }
 
-// Returns the free rolls that are close enough to the buyer's sample and to each of `previous`.
-fn Model.matching(self, buyer: Buyer, previous: [Int]) -> List<Int> {
+fn Model.rolls_to_cut(self) -> List<Int> {
+  @orders.flat_map(order => @rolls_at(:to_cut(order.code)))
+}
+
+// What will be left of these rolls once the planned cuts are made.
+fn Model.length_left(self, rolls: [Int]) -> Int {
+  @length_of(rolls) - @length_of(rolls.filter_map(at => @rolls[at].piece))
+}
+
+// Returns those of `rolls` that are close enough to the buyer's sample and to each of `previous`.
+fn Model.matching(self, rolls: [Int], buyer: Buyer, previous: [Int]) -> List<Int> {
   sample = @samples[buyer]
   points = previous.map(at => @rolls[at].point) + [sample.point]
-  @rolls_at(:free).filter(
+  rolls.filter(
     at => @rolls[at].fabric == sample.fabric
       and points.all(point => squared_distance(@rolls[at].point, point) <= sample.tolerance.pow(2))
   )
@@ -134,6 +143,7 @@ fn Model.plan_cut(edit self, order: ModelOrder) {
 fn Model.free_rolls_of(edit self, code: Int) {
   if @cut_for(code) is some((whole, piece)) {
     @rolls[whole].place = :free
+    @rolls[whole].piece = none
     @rolls[piece].place = :removed
   }
 
@@ -152,7 +162,7 @@ fn Model.stock_for(self, buyer: Buyer) -> List<Int> {
     @last_received(buyer)
   }
 
-  @matching(buyer, previous)
+  @matching(@rolls_at(:free) + @rolls_to_cut(), buyer, previous)
 }
 
 fn Model.to_pick_for(self, buyer: Buyer) -> Int {
@@ -164,11 +174,11 @@ fn Model.for_others(self, buyer: Buyer) -> Int {
   for other, _ in @samples {
     if other == buyer or @to_pick_for(other) == 0 { continue }
     in_both = Set.of(@stock_for(buyer)).intersection(Set.of(@stock_for(other)))
-    total += min(@to_pick_for(other), @length_of(in_both.keys()))
+    total += min(@to_pick_for(other), @length_left(in_both.keys()))
     shared_with_any.add_all(in_both)
   }
 
-  min(total, @length_of(shared_with_any.keys()))
+  min(total, @length_left(shared_with_any.keys()))
 }
 
 fn hundredths(number: Int) -> Text {
@@ -185,7 +195,7 @@ fn expect_stock(mill: Mill, model: Model) {
   for buyer, _ in model.samples {
     (customer, shade) = buyer.names()
     orders = model.orders.filter(order => order.buyer == buyer)
-    matching = model.length_of(model.stock_for(buyer))
+    matching = model.length_left(model.stock_for(buyer))
     for_others = model.for_others(buyer)
     to_pick = model.to_pick_for(buyer)
     rows.add("{customer} {shade} ")
@@ -436,7 +446,7 @@ fn pick(edit mill: Mill, edit model: Model, code: Int) {
   if not was_allowed or model.promised_length(code) >= outstanding { return }
 
   model.move_rolls(code, :free)
-  matching = model.matching(buyer, model.last_received(buyer))
+  matching = model.matching(model.rolls_at(:free), buyer, model.last_received(buyer))
   available = model.length_of(matching)
   account = mill.account_of(code_of(code))
   expect account.missing(code_of(code)).units == max(outstanding - available, 0)
@@ -488,6 +498,7 @@ fn ship(edit mill: Mill, edit model: Model, code: Int, named: [Int], partial: Bo
   if model.cut_for(code) is some((whole, piece)) {
     model.rolls[whole].length -= model.rolls[piece].length
     model.rolls[whole].place = :free
+    model.rolls[whole].piece = none
   }
 }
 

@@ -11,7 +11,7 @@ const recent_orders = 3
 
 pub data Outlook {
   approval: Approval,
-  matching: Meters,      // in free rolls, which may match other customers too
+  matching: Meters,      // in stock, which may match other customers too
   for_others: Meters,    // of that, what other accounts' open orders may take
   to_pick: Meters,       // for open orders
   usual_order: Meters?,  // none unless the customer is a regular
@@ -44,6 +44,12 @@ fn previous_delivery(account: Account) -> read Delivery? {
   if is_covered { account.pick() } else { account.last_shipment() }
 }
 
+// The rest of a planned cut counts as free here, so that nobody dyes cloth that's about to come
+// back.
+fn in_stock(mill: Mill) -> List<Roll> {
+  mill.rolls.filter((code, _) => not mill.holders.has(code) or mill.is_rest(code)).values()
+}
+
 // Some of the free rolls, by their positions, and their total length.
 data Cloth { rolls: BitSet, length: Meters }
 
@@ -73,14 +79,14 @@ spec fn is_stock_for(account: Account, roll: Roll) -> Bool {
 
 // Returns an outlook for each account, in the same order.
 pub fn outlooks(mill: Mill) -> List<Outlook> {
-  spec free_cloth = mill.free_rolls().values()
+  spec free_cloth = in_stock(mill)
   claim result.size == mill.accounts.size
   claim every at, account in mill.accounts {
     result[at].matching
       == free_cloth.filter(roll => is_stock_for(account, roll)).sum(roll => roll.length)
   }
 
-  free = mill.free_rolls().values()
+  free = in_stock(mill)
   matching = mill.accounts.map(account => matching_cloth(account, free))
   to_pick = mill.accounts.map(account => account.orders.keys().sum(order => account.missing(order)))
   demands =
