@@ -139,6 +139,7 @@ fn pick(edit mill: Mill, order: Code) -> Outcome {
 
   missing = account.missing(order)
   if missing == 0 { return Outcome { output: list, said_once: notice } }
+  list.add(reports.later_lines(mill, account))
   Outcome { output: list + reports.shortage_line(missing), said_once: notice, exit: :short }
 }
 
@@ -159,9 +160,10 @@ fn reprint(mill: Mill, order: Code) -> Text {
   }
 
   picked = mill.account_with_pick(order)
-  list = reports.picking_list(picked, order)
+  var list = reports.picking_list(picked, order)
   missing = picked.missing(order)
   if missing == 0 { return list }
+  list.add(reports.later_lines(mill, picked))
   if mill.free_rolls().any((_, roll) => picked.accepts_after(picked.last_shipment(), roll)) {
     list + reports.pick_again_line(missing)
   } else {

@@ -1093,3 +1093,53 @@ test "a regular isn't warned about cloth that's about to come back" with scenari
       == shared_warning("Brook", "450.00", "0.01", "0.01")
   })
 }
+
+test "a short order is told of a rest that would match it, which is still missing" with scenarios {
+  with_shade(() => {
+    given_a_roll_to_cut()
+    given(["pick A1"])
+    expect run_command("pick B1") == CommandResult {
+      exit_code: 3,
+      stdout: """
+        Picking list for order B1
+        Brook approved navy: L* 50.00, a* 0.00, b* 0.00, within 1.00.
+        This is the first delivery.
+
+        No free roll matches. The order needs 100.00 m.
+        LATER: 450.00 m of roll R1 will be free once order A1 ships.
+        SHORT: 100.00 m of matching cloth is missing.
+
+        """,
+    }
+
+    expect_refusal("list B1", "no rolls are picked for order B1")
+    given(["add-roll R2 50 0 0 100"])
+    for command in ["pick B1", "list B1"] {
+      expect run_command(command).stdout.ends_with("The order needs 100.00 m.\n")
+    }
+  })
+}
+
+test "the rests that would match are sorted, just before SHORT or PICK AGAIN" with scenarios {
+  with_shade(() => {
+    given([approve_navy, "add-roll R1 50 0.6 0 60", "order A1 Acme navy 60", "pick A1", "ship A1"])
+
+    // R4 is too far from Acme's previous delivery. R3 isn't, though it's far from R5.
+    for (number, a) in [(3, "-0.4"), (4, "-0.41"), (2, "0")] {
+      given(["approve C{number} navy 50 0 0 --tolerance 1", "add-roll R{number} 50 {a} 0 100"])
+      given(["order C{number} C{number} navy {number} --over 0", "pick C{number}"])
+    }
+
+    given(["add-roll R5 50 0.9 0 20", "order A2 Acme navy 50"])
+    r2_line = "LATER: 98.00 m of roll R2 will be free once order C2 ships.\n"
+    r3_line = "LATER: 97.00 m of roll R3 will be free once order C3 ships.\n"
+    for command in ["pick A2", "list A2"] {
+      expect run_command(command).stdout
+        .ends_with("needs 50.00 m.\n{r2_line}{r3_line}{reports.shortage_line(30)}")
+    }
+
+    given([each("ship C2", "release C2")])
+    expect run_command("list A2").stdout
+      .ends_with("needs 50.00 m.\n{r3_line}{reports.pick_again_line(30)}")
+  })
+}

@@ -177,6 +177,18 @@ pub fn Mill.is_rest(self, code: Code) -> Bool {
   @accounts[holder.account].planned_cut()?.code == code
 }
 
+// The rests that this account could have, if they were free now.
+pub fn Mill.rests_for(self, account: Account) -> Rolls {
+  previous = account.last_shipment()
+  @rolls.filter((code, roll) => @is_rest(code) and account.accepts_after(previous, roll))
+}
+
+// Returns the order that a roll is held for, or was sent for.
+pub fn Mill.order_with(self, code: Code) -> Code? {
+  holder = try @holders.get(code)
+  @accounts[holder.account].deliveries[holder.delivery].order
+}
+
 pub fn Mill.add_roll(edit self, code: Code, roll: Roll) {
   if @rolls.has(code) { fail Refusal.roll_exists(code) }
   @rolls[code] = roll
@@ -184,10 +196,7 @@ pub fn Mill.add_roll(edit self, code: Code, roll: Roll) {
 
 pub fn Mill.remove_roll(edit self, code: Code) {
   if not @rolls.has(code) { fail Refusal.no_such_roll(code) }
-  if @holders.get(code) is some(holder) {
-    fail Refusal.roll_is_taken(code, @accounts[holder.account].deliveries[holder.delivery].order)
-  }
-
+  if @order_with(code) is some(order) { fail Refusal.roll_is_taken(code, order) }
   @rolls.swap_remove(code)
 }
 

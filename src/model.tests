@@ -323,6 +323,19 @@ fn expect_picking_list(mill: Mill, model: Model, code: Int) {
   expect plain_lines(printed) == plain_lines(list)
 }
 
+fn expect_later_lines(mill: Mill, model: Model, buyer: Buyer) {
+  rests = model.matching(model.rolls_to_cut(), buyer, model.last_received(buyer))
+  var lines = ""
+  for at in rests.sorted_by(at => model.rolls[at].code) {
+    :to_cut(order) = model.rolls[at].place else panic("it's to be cut")
+    lines.add("LATER: {hundredths(model.length_left([at]))} m of roll {model.rolls[at].code} ")
+    lines.add("will be free once order {order} ships.\n")
+  }
+
+  (customer, shade) = buyer.names()
+  expect reports.later_lines(mill, mill.account_for(customer, shade)) == lines
+}
+
 fn expect_history(mill: Mill, model: Model, buyer: Buyer) {
   var history = model.approval_line(buyer), previous = List<Int>()
   for shipment in model.shipments.filter(each => each.buyer == buyer) {
@@ -552,6 +565,7 @@ test "a mill agrees with the plain model, and its records read back" (seed: u32)
     expect mill.free_rolls() == Map.of(free, roll => (roll.code, roll.entered()))
     expect_stock(mill, model)
     expect_open_orders(mill, model)
+    for buyer, _ in model.samples { expect_later_lines(mill, model, buyer) }
   }
 
   for buyer, _ in model.samples { expect_history(mill, model, buyer) }

@@ -151,6 +151,19 @@ pub fn void_notice(order: Code, earlier: Set<Code>, picked: Set<Code>, to_cut: C
   "VOID: the earlier list for order {order} no longer holds.{put_back}"
 }
 
+pub fn later_lines(mill: Mill, account: Account) -> Text {
+  rests = mill.rests_for(account)
+  var text = ""
+  for code in rests.keys().sorted() {
+    order = mill.order_with(code) else panic("a rest is held until its piece ships")
+    text.add(
+      "LATER: {rests[code].length} m of roll {code} will be free once order {order} ships.\n"
+    )
+  }
+
+  text
+}
+
 pub fn shortage_line(missing: Meters) -> Text {
   "SHORT: {missing} m of matching cloth is missing.\n"
 }
