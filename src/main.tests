@@ -1143,3 +1143,25 @@ test "the rests that would match are sorted, just before SHORT or PICK AGAIN" wi
       .ends_with("needs 50.00 m.\n{r3_line}{reports.pick_again_line(30)}")
   })
 }
+
+// One order has a cut planned, and another would need one from the same roll.
+fn given_rivals_for_a_roll() {
+  given_a_roll_to_cut()
+  given(["cancel B1", "order B1 Brook navy 100 --over 0", "pick A1"])
+}
+
+test "a roll is cut for one order at a time, whoever acts at once" with scenarios {
+  with_shade(() => {
+    given_rivals_for_a_roll()
+    first = each("ship A1", "release A1")
+    second = each("pick B1", "cancel A1", "add-roll R1/1 50 0 0 5", "remove-roll R1")
+    check_concurrent(first, second, reads: ["rolls", "orders", "stock", "list B1"])
+  })
+}
+
+test "whatever fails, a cut is made or undone whole or not at all" with scenarios {
+  with_shade(() => {
+    given_rivals_for_a_roll()
+    check_all_or_nothing(each("ship A1", "release A1"), reads: ["rolls", "orders", "stock"])
+  })
+}

@@ -48,3 +48,15 @@ check 0 'Canceled' cancel A2
 check 0 'Free: 49,000 rolls' rolls
 check 0 '50000.00' stock
 check 0 'order A1: 1,000 rolls' history C0 navy
+
+# One of 1,000 rolls is cut, and customer 500 waits for its rest.
+check 0 'approved' approve C500 navy 50 0 0 --tolerance 1
+check 0 'at most 49975.00 m' order A3 C0 navy 49975 --over 0
+check 0 'at most 2000000.00 m' order B1 C500 navy 1000000 --over 100
+check 0 'CUT: take 25.00 m' pick A3
+check 3 'LATER: 25.00 m' pick B1
+check 0 'Released' release A3
+check 0 'Free: 49,000 rolls, 2450000.00 m' rolls
+check 0 'CUT: take 25.00 m' pick A3
+check 0 'is back in stock with 25.00 m' ship A3 $(grep -o '^R[0-9/][0-9/]*' out)
+check 0 'Free: 48,001 rolls, 2400025.00 m' rolls
