@@ -3,7 +3,7 @@
 import json { Json }
 import time
 import ./color { Color, Tolerance, is_within }
-import ./cutting { Cut }
+import ./cutting { Cut, cuts_one }
 import ./grouping { Target }
 import ./names { Code, Name, is_same_name }
 import ./picking
@@ -30,6 +30,12 @@ pub data Order { length: Length, over: Overrun? = none, is_canceled: Bool = fals
 
 // The most that all of an order's deliveries may come to.
 pub fn Order.limit(self) -> Meters? {
+  // It's the length plus the percentage, rounded down to 0.01 m.
+  claim (result is none) == (@over is none)
+  claim if result is some(limit) and @over is some(percent) {
+    limit.units * 10_000 <= @length.units * (10_000 + percent.units) < (limit.units + 1) * 10_000
+  }
+
   over = try @over
   @length + Meters.units(@length.units * over.units / 10_000)
 }
@@ -37,12 +43,13 @@ pub fn Order.limit(self) -> Meters? {
 // Until it has shipped, a delivery is called a pick. If a roll is cut, `rolls` has its piece.
 pub data Delivery { order: Code, rolls: Rolls, cut: Cut? = none, shipped: time.Date? }
 
-// All the cloth that's promised to an order, or has been sent for it.
-pub spec fn given_to(order: Code, deliveries: [Delivery]) -> Meters {
+// All the cloth that's promised to an order, or has been sent for it. It's an Int, in hundredths of
+// a meter, so that adding it up can't overflow as a file is read.
+spec fn given_to(order: Code, deliveries: [Delivery]) -> Int {
   deliveries.sum(delivery => if delivery.order == order {
-    length_of(delivery.rolls.entry_list())
+    delivery.rolls.entry_list().sum(entry => entry.value.length.units)
   } else {
-    Meters(0)
+    0
   })
 }
 
@@ -78,7 +85,7 @@ pub type Account {
   // An order is never promised or sent more than its limit, counting all its deliveries.
   // allow(slow-guard): every change already adds up each order's deliveries, for the stock warnings.
   claim every code, order in @orders {
-    if order.limit() is some(limit) { given_to(code, @deliveries) <= limit }
+    if order.limit() is some(limit) { given_to(code, @deliveries) <= limit.units }
   }
   // A piece stands in its roll's place.
   claim every delivery in @deliveries {
@@ -90,7 +97,15 @@ pub type Account {
   claim if @deliveries.last() is some(last) and last.shipped is none and last.cut is not none {
     @orders.get(last.order) is some(order)
       and order.over is not none
-      and given_to(last.order, @deliveries) == order.length
+      and given_to(last.order, @deliveries) == order.length.units
+  }
+  // An order keeps the length and the limit that it was entered with.
+  claim every method {
+    every code, order in @orders {
+      if (old @orders).get(code) is some(was) {
+        order.length == was.length and order.over == was.over
+      }
+    }
   }
 
 pub Account is Json
@@ -179,6 +194,19 @@ pub fn Account.missing(self, order: Code) -> Meters {
   max(@outstanding(order) - @picked_length(order), 0)
 }
 
+// A short pick is never cut.
+pub proof fn a_cut_pick_is_covered(account: Account) {
+  claim if account.pick() is some(pick) and pick.cut is not none {
+    account.uncovered(pick.order) == 0
+  }
+
+  if account.pick() is some(pick) {
+    shipments = account.deliveries[..account.deliveries.size - 1]
+    prove every delivery in shipments { delivery.shipped is not none }
+    prove identical(account.deliveries, shipments + [pick])
+  }
+}
+
 // What "matching cloth" means, in the brief's words.
 pub spec fn Account.matches(self, roll: Roll) -> Bool {
   roll.fabric == @approval.fabric
@@ -236,11 +264,26 @@ pub fn Account.add_order(edit self, code: Code, order: Order) {
 // pick. If they'd go beyond its limit one is cut, and its piece gets a code that isn't `on_record`.
 pub fn Account.add_pick(edit self, order: Code, free: Rolls, on_record: Rolls) -> Rolls {
   require @orders.has(order), @pick() is none
-  claim every code, roll in result { free.get(code) == roll }
+  proved require @still_to_ship(order) > 0
+  proved require every code, _ in free { on_record.has(code) }
+  claim every code, roll in result { free.get(code) == roll or @planned_cut()?.piece_code == code }
+  claim if @planned_cut() is some(cut) {
+    free.get(cut.code) == cut.roll and not on_record.has(cut.piece_code)
+  }
+
+  // A roll is cut only if all of it would take the order beyond its limit.
+  claim if @planned_cut() is some(cut) {
+    @orders[order].limit() is some(limit)
+      and given_to(order, @deliveries) + cut.rest().length.units > limit.units
+  }
+
   claim if result.is_empty() {
     identical(@deliveries, old @deliveries)
   } else {
-    identical(@deliveries, old @deliveries + [Delivery { order, rolls: result, shipped: none }])
+    identical(
+      @deliveries,
+      old @deliveries + [Delivery { order, rolls: result, cut: @planned_cut(), shipped: none }],
+    )
   }
 
   claim @missing(order) == max((old self).outstanding(order) - total_length(result), 0)
@@ -249,22 +292,75 @@ pub fn Account.add_pick(edit self, order: Code, free: Rolls, on_record: Rolls) -
       - length_of(free.entry_list().filter(entry => (old self).matches(entry.value))),
     0,
   )
+  claim if @missing(order) > 0 { @planned_cut() is none }
   claim if @missing(order) > 0 {
     every code, roll in free { result.has(code) or not @matches(roll) }
   }
 
   matching = free.filter((_, roll) => @accepts(roll))
-  wanted = @outstanding(order)
-  var chosen = picking.choose(matching, @target(), wanted), cut: Cut? = none
+  prove total_length(matching)
+    == length_of(free.entry_list().filter(entry => @matches(entry.value)))
+  var chosen = picking.choose(matching, @target(), @outstanding(order))
   if chosen.is_empty() { return chosen }
 
-  length = total_length(chosen)
-  if @orders[order].limit() is some(limit) and @shipped_length(order) + length > limit {
-    cut = cutting.cut_longest(edit chosen, length - wanted, on_record)
+  prove every code, roll in chosen { free.get(code) == roll }
+  cut = @cut_to_limit(order, edit chosen, on_record)
+  prove every code, roll in chosen { free.get(code) == roll or cut?.piece_code == code }
+  prove if cut is some(made) { free.get(made.code) == made.roll }
+  prove min(total_length(chosen), @outstanding(order))
+    == min(total_length(matching), @outstanding(order))
+  prove if total_length(chosen) < @outstanding(order) { identical(chosen, matching) }
+  @push_pick(Delivery { order, rolls: chosen, cut, shipped: none })
+  chosen
+}
+
+fn Account.cut_to_limit(self, order: Code, edit chosen: Rolls, on_record: Rolls) -> Cut? {
+  require @orders.has(order), @pick() is none
+  proved require @still_to_ship(order) > 0
+  proved require every code, roll in chosen { on_record.has(code) and @accepts(roll) }
+  spec given = given_to(order, @deliveries)
+
+  // There's a cut just when the whole rolls would go beyond the limit.
+  claim (result is not none)
+    == (@orders[order].limit() is some(limit)
+      and given + total_length(old chosen).units > limit.units)
+  claim if result is some(cut) {
+    cuts_one(old chosen, cut, chosen)
+      and not on_record.has(cut.piece_code)
+      and given + total_length(chosen).units == @orders[order].length.units
+      and total_length(chosen) + cut.rest().length == total_length(old chosen)
+      and total_length(chosen) == @outstanding(order)
+  } else {
+    identical(chosen, old chosen)
   }
 
-  @deliveries.push(Delivery { order, rolls: chosen, cut, shipped: none })
-  chosen
+  claim every _, roll in chosen { @accepts(roll) }
+
+  limit = try @orders[order].limit()
+  length = total_length(chosen)
+  if @shipped_length(order) + length <= limit { return none }
+  cutting.cut_longest(edit chosen, length - @outstanding(order), on_record)
+}
+
+fn Account.push_pick(edit self, pick: Delivery) {
+  spec given = given_to(pick.order, old @deliveries) + length_of(pick.rolls.entry_list()).units
+  proved require @orders.has(pick.order) and @pick() is none
+  proved require pick.shipped is none and not pick.rolls.is_empty()
+  proved require every _, roll in pick.rolls { @accepts(roll) }
+  proved require if @orders[pick.order].limit() is some(limit) { given <= limit.units }
+  proved require if pick.cut is some(cut) {
+    pick.rolls.get(cut.piece_code) == cut.piece()
+      and not pick.rolls.has(cut.code)
+      and @orders[pick.order].over is not none
+      and given == @orders[pick.order].length.units
+  }
+
+  claim identical(@deliveries, old @deliveries + [pick])
+  claim identical(@pick(), some(pick)) and @planned_cut() == pick.cut
+  claim @uncovered(pick.order)
+    == max((old self).still_to_ship(pick.order) - length_of(pick.rolls.entry_list()), 0)
+
+  @deliveries.push(pick)
 }
 
 pub fn Account.drop_pick(edit self) {

@@ -4,7 +4,7 @@ import io
 import system
 import time
 import zone
-import ./account { Account, Approval, Overrun }
+import ./account { Account, Approval, Overrun, a_cut_pick_is_covered }
 import ./color { Axis, Color, Lightness, Tolerance }
 import ./mill { Mill }
 import ./names { Code, Name }
@@ -122,6 +122,11 @@ fn pick(edit mill: Mill, order: Code) -> Outcome {
 
   claim if succeeds and shortage > 0 { result.output.ends_with(reports.shortage_line(shortage)) }
 
+  // If a roll is to be cut, it ends with how.
+  claim if succeeds and mill.account_of(order).planned_cut() is some(cut) {
+    result.output.ends_with(reports.cut_line(cut))
+  }
+
   // It begins by voiding the earlier list just when there was one, and a roll has come or gone.
   claim if succeeds {
     result.output.starts_with("VOID")
@@ -137,9 +142,11 @@ fn pick(edit mill: Mill, order: Code) -> Outcome {
   if notice is some(line) { list = "{line}\n{list}" }
   prove list.starts_with(if notice is none { "Picking list" } else { "VOID" })
 
+  proof a_cut_pick_is_covered(account)
   missing = account.missing(order)
   if missing == 0 { return Outcome { output: list, said_once: notice } }
   list.add(reports.later_lines(mill, account))
+  prove list.starts_with(if notice is none { "Picking list" } else { "VOID" })
   Outcome { output: list + reports.shortage_line(missing), said_once: notice, exit: :short }
 }
 
@@ -159,12 +166,18 @@ fn reprint(mill: Mill, order: Code) -> Text {
     result.ends_with(reports.pick_again_line(account.uncovered(order)))
   }
 
+  claim if succeeds and account.planned_cut() is some(cut) {
+    result.ends_with(reports.cut_line(cut))
+  }
+
   picked = mill.account_with_pick(order)
+  prove identical(picked, account)
+  proof a_cut_pick_is_covered(picked)
   var list = reports.picking_list(picked, order)
   missing = picked.missing(order)
   if missing == 0 { return list }
   list.add(reports.later_lines(mill, picked))
-  if mill.free_rolls().any((_, roll) => picked.accepts_after(picked.last_shipment(), roll)) {
+  if mill.has_free_match(picked) {
     list + reports.pick_again_line(missing)
   } else {
     list + reports.shortage_line(missing)

@@ -4,7 +4,8 @@ part mill_lemmas
 import json { Json }
 import time
 import unicode { name_key }
-import ./account { Account, Approval, Order, Overrun }
+import ./account { Account, Approval, Order, Overrun, a_cut_pick_is_covered }
+import ./cutting { Cut }
 import ./names { Code, Name }
 import ./refusal { Refusal }
 import ./rolls { Length, Meters, Roll, Rolls, a_part_is_no_longer, length_of }
@@ -32,6 +33,10 @@ pub type Mill {
   // Only a change to a picked order can take its rolls away. Each of those leaves the others alone.
   claim every pub method except [pick, release, ship, cancel] {
     keeps_other_picks(old self, self, none)
+  }
+  // Only entering or removing a roll changes how much cloth is on record.
+  claim every pub method except [add_roll, remove_roll] {
+    length_of(@rolls.entry_list()) == length_of((old @rolls).entry_list())
   }
 
 spec fn has_each_shade_once(accounts: [Account]) -> Bool {
@@ -100,7 +105,8 @@ spec fn holds_its_rest(
   }
 }
 
-// No roll is promised twice: two deliveries that share a roll are the same delivery.
+// No roll is promised twice: two deliveries that share a roll, or the rest of one that's still to
+// be cut, are the same delivery.
 pub proof fn no_roll_is_promised_twice(mill: Mill, code: Code, first: Holder, second: Holder) {
   claim if has_roll(mill.accounts, first, code) and has_roll(mill.accounts, second, code) {
     first == second
@@ -171,14 +177,31 @@ pub fn Mill.new() -> Mill { Mill { rolls: Map(), holders: Map(), accounts: [] } 
 
 pub fn Mill.free_rolls(self) -> Rolls { @rolls.filter((code, _) => not @holders.has(code)) }
 
+pub fn Mill.has_free_match(self, account: Account) -> Bool {
+  claim result == any code, roll in @rolls { not @holders.has(code) and account.matches(roll) }
+
+  @free_rolls().any((_, roll) => account.accepts_after(account.last_shipment(), roll))
+}
+
+pub spec fn Mill.plans_to_cut(self, code: Code) -> Bool {
+  any account in @accounts { account.planned_cut() is some(cut) and cut.code == code }
+}
+
 // Whether this is the rest of a planned cut, which will be free once its piece ships.
 pub fn Mill.is_rest(self, code: Code) -> Bool {
+  claim result == @plans_to_cut(code)
+
   holder = @holders.get(code) else return false
   @accounts[holder.account].planned_cut()?.code == code
 }
 
 // The rests that this account could have, if they were free now.
 pub fn Mill.rests_for(self, account: Account) -> Rolls {
+  claim every code, roll in result { @rolls.get(code) == roll }
+  claim every code, roll in @rolls {
+    result.has(code) == (@plans_to_cut(code) and account.matches(roll))
+  }
+
   previous = account.last_shipment()
   @rolls.filter((code, roll) => @is_rest(code) and account.accepts_after(previous, roll))
 }
@@ -319,6 +342,15 @@ pub fn Mill.pick(edit self, order: Code) {
     account.still_to_ship(order) > 0 and (account.pick() is none or account.pick()?.order == order)
   }
 
+  claim if succeeds and @account_of(order).pick() is some(pick) { pick.order == order }
+
+  // A new cut is of a roll as it was on record, and its piece's code wasn't in use.
+  claim if succeeds
+      and (old self).account_of(order).planned_cut() is none
+      and @account_of(order).planned_cut() is some(cut) {
+    (old @rolls).get(cut.code) == cut.roll and not (old @rolls).has(cut.piece_code)
+  }
+
   claim keeps_other_picks(old self, self, order)
 
   at = @find_open_order(order)
@@ -327,6 +359,8 @@ pub fn Mill.pick(edit self, order: Code) {
     if pick.order != order { fail Refusal.another_is_picked(pick.order) }
     proof a_pick_is_part_of_its_cloth(self, at)
     if @accounts[at].missing(order) == 0 { return }
+    proof a_cut_pick_is_covered(@accounts[at])
+    prove @accounts[at].planned_cut() is none
     spec before = self
     @drop_pick(at)
     proof dropping_a_pick_keeps_the_shortage(before, self, at, order)
@@ -340,11 +374,16 @@ pub fn Mill.pick(edit self, order: Code) {
 
 fn Mill.add_pick(edit self, at: Size, order: Code) {
   require at < @accounts.size, @accounts[at].orders.has(order), @accounts[at].pick() is none
+  proved require @accounts[at].still_to_ship(order) > 0
   claim if @accounts[at].missing(order) > 0 {
     every code, roll in @rolls { @holders.has(code) or not @accounts[at].matches(roll) }
   }
 
   claim @accounts[at].uncovered(order) == (old self).shortage((old @accounts)[at], order)
+  claim length_of(@rolls.entry_list()) == length_of((old @rolls).entry_list())
+  claim if @accounts[at].planned_cut() is some(cut) {
+    (old @rolls).get(cut.code) == cut.roll and not (old @rolls).has(cut.piece_code)
+  }
 
   free = @free_rolls()
   proof with_no_pick_the_cloth_is_free(self, @accounts[at])
@@ -353,18 +392,35 @@ fn Mill.add_pick(edit self, at: Size, order: Code) {
     @rolls.entry_list().filter(entry => not @holders.has(entry.key)),
   )
   holder = Holder { account: at, delivery: @accounts[at].deliveries.size }
+  prove every code, _ in @holders { @rolls.has(code) }
   chosen = @accounts[at].add_pick(order, free, @rolls)
+  prove every code, _ in chosen { not @holders.has(code) }
+  prove if @accounts[at].planned_cut() is some(cut) {
+    not @holders.has(cut.code)
+      and chosen.get(cut.piece_code) == cut.piece()
+      and not chosen.has(cut.code)
+  }
+
   hold(edit @holders, chosen, holder)
   if @accounts[at].planned_cut() is some(cut) {
-    @rolls[cut.code] = cut.rest()
-    @rolls[cut.piece_code] = cut.piece()
+    cut.split(edit @rolls)
     @holders[cut.code] = holder
   }
 
   prove every code, roll in chosen { @rolls.get(code) == roll and not (old @holders).has(code) }
+  prove every code, _ in old @holders { @rolls.get(code) == (old @rolls).get(code) }
   prove every code, earlier in old @holders { @holders.get(code) == earlier }
   prove every other, account in old @accounts { holds_its_rolls(account, other, @rolls, @holders) }
   prove holds_its_rolls(@accounts[at], at, @rolls, @holders)
+  prove every other, account in old @accounts { holds_its_rest(account, other, @rolls, @holders) }
+  prove holds_its_rest(@accounts[at], at, @rolls, @holders)
+  prove every code, earlier in old @holders { has_roll(@accounts, earlier, code) }
+  prove every code, _ in chosen { has_roll(@accounts, holder, code) }
+  prove if @accounts[at].planned_cut() is some(cut) { has_roll(@accounts, holder, cut.code) }
+  prove every code, held in @holders {
+    (old @holders).get(code) == held
+      or held == holder and (chosen.has(code) or @accounts[at].planned_cut()?.code == code)
+  }
 }
 
 fn hold(edit holders: Map<Code, Holder>, rolls: Rolls, holder: Holder) {
@@ -389,13 +445,37 @@ spec fn drops_pick(before: Mill, after: Mill, at: Size) -> Bool {
     }
 }
 
+// The roll is free and whole, and the piece's code is unused.
+spec fn Mill.has_whole_again(self, cut: Cut) -> Bool {
+  @rolls.get(cut.code) == cut.roll and not @holders.has(cut.code) and not @rolls.has(cut.piece_code)
+}
+
+spec fn undoes_its_cut(before: Mill, after: Mill, order: Code) -> Bool {
+  every account in before.accounts {
+    if account.pick() is some(pick) and pick.order == order and pick.cut is some(cut) {
+      after.has_whole_again(cut)
+    }
+  }
+}
+
 fn Mill.drop_pick(edit self, at: Size) {
   require at < @accounts.size, @accounts[at].pick() is not none
-  claim drops_pick(old self, self, at)
+  claim if (old @accounts)[at].planned_cut() is some(cut) {
+    @has_whole_again(cut)
+  } else {
+    drops_pick(old self, self, at)
+  }
 
-  if @accounts[at].planned_cut() is some(cut) {
-    @rolls[cut.code] = cut.roll
-    @rolls.retain((code, _) => code != cut.piece_code)  // Their order breaks ties in a pick.
+  claim length_of(@rolls.entry_list()) == length_of((old @rolls).entry_list())
+
+  spec last = Holder { account: at, delivery: @accounts[at].deliveries.size - 1 }
+  prove if @accounts[at].planned_cut() is some(cut) {
+    @holders.get(cut.code) == last and @holders.get(cut.piece_code) == last
+  }
+
+  if @accounts[at].planned_cut() is some(cut) { cut.undo(edit @rolls) }
+  prove every code, holder in @holders {
+    holder == last or @rolls.get(code) == (old @rolls).get(code)
   }
 
   @accounts[at].drop_pick()
@@ -408,10 +488,15 @@ fn Mill.drop_pick(edit self, at: Size) {
   prove every other, account in old @accounts {
     other == at or holds_its_rolls(account, other, @rolls, @holders)
   }
+
+  prove every other, account in old @accounts {
+    other == at or holds_its_rest(account, other, @rolls, @holders)
+  }
 }
 
 // Frees the rolls that were picked for an order, which stays open.
 pub fn Mill.release(edit self, order: Code) {
+  claim if succeeds { undoes_its_cut(old self, self, order) }
   claim keeps_other_picks(old self, self, order)
 
   @drop_pick(@find_pick(order))
@@ -450,6 +535,13 @@ pub fn Mill.ship(
     }
   }
 
+  // The rest of a roll that was cut is free.
+  claim every account in old @accounts {
+    if succeeds and account.orders.has(order) and account.planned_cut() is some(cut) {
+      @rolls.get(cut.code) == cut.rest() and not @holders.has(cut.code)
+    }
+  }
+
   claim keeps_other_picks(old self, self, order)
 
   at = @find_pick(order)
@@ -465,6 +557,7 @@ pub fn Mill.ship(
 }
 
 pub fn Mill.cancel(edit self, order: Code) {
+  claim if succeeds { undoes_its_cut(old self, self, order) }
   claim keeps_other_picks(old self, self, order)
 
   at = @find_open_order(order)

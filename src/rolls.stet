@@ -35,3 +35,19 @@ pub proof fn a_part_is_no_longer(part: [MapEntry<Code, Roll>], whole: [MapEntry<
     a_part_is_no_longer(part[..part.size - 1], whole.without(at))
   }
 }
+
+pub proof fn leaving_one_out(rolls: [MapEntry<Code, Roll>], code: Code) {
+  require rolls.all_distinct(entry => entry.key)
+  claim every left_out in rolls {
+    if left_out.key == code {
+      length_of(rolls.filter(entry => entry.key != code))
+        == length_of(rolls) - left_out.value.length
+    }
+  }
+
+  if rolls.last() is some(last) {
+    earlier = rolls[..rolls.size - 1]
+    leaving_one_out(earlier, code)
+    if last.key == code { filter_all(earlier, entry => entry.key != code) }
+  }
+}

@@ -3,7 +3,8 @@
 import bitset { BitSet }
 import ./account { Account, Approval, Delivery }
 import ./mill { Mill }
-import ./rolls { Meters, Roll }
+import ./names { Code }
+import ./rolls { Meters, Roll, Rolls }
 import ./sharing { Demand }
 
 const orders_to_be_regular = 2
@@ -46,8 +47,17 @@ fn previous_delivery(account: Account) -> read Delivery? {
 
 // The rest of a planned cut counts as free here, so that nobody dyes cloth that's about to come
 // back.
-fn in_stock(mill: Mill) -> List<Roll> {
-  mill.rolls.filter((code, _) => not mill.holders.has(code) or mill.is_rest(code)).values()
+fn in_stock(mill: Mill) -> Rolls {
+  claim every code: Code {
+    result.get(code)
+      == if not mill.holders.has(code) or mill.plans_to_cut(code) {
+        mill.rolls.get(code)
+      } else {
+        none
+      }
+  }
+
+  mill.rolls.filter((code, _) => not mill.holders.has(code) or mill.is_rest(code))
 }
 
 // Some of the free rolls, by their positions, and their total length.
@@ -79,14 +89,14 @@ spec fn is_stock_for(account: Account, roll: Roll) -> Bool {
 
 // Returns an outlook for each account, in the same order.
 pub fn outlooks(mill: Mill) -> List<Outlook> {
-  spec free_cloth = in_stock(mill)
+  spec free_cloth = in_stock(mill).values()
   claim result.size == mill.accounts.size
   claim every at, account in mill.accounts {
     result[at].matching
       == free_cloth.filter(roll => is_stock_for(account, roll)).sum(roll => roll.length)
   }
 
-  free = in_stock(mill)
+  free = in_stock(mill).values()
   matching = mill.accounts.map(account => matching_cloth(account, free))
   to_pick = mill.accounts.map(account => account.orders.keys().sum(order => account.missing(order)))
   demands =
