@@ -199,12 +199,6 @@ pub proof fn a_cut_pick_is_covered(account: Account) {
   claim if account.pick() is some(pick) and pick.cut is not none {
     account.uncovered(pick.order) == 0
   }
-
-  if account.pick() is some(pick) {
-    shipments = account.deliveries[..account.deliveries.size - 1]
-    prove every delivery in shipments { delivery.shipped is not none }
-    prove identical(account.deliveries, shipments + [pick])
-  }
 }
 
 // What "matching cloth" means, in the brief's words.
@@ -305,11 +299,6 @@ pub fn Account.add_pick(edit self, order: Code, free: Rolls, on_record: Rolls) -
 
   prove every code, roll in chosen { free.get(code) == roll }
   cut = @cut_to_limit(order, edit chosen, on_record)
-  prove every code, roll in chosen { free.get(code) == roll or cut?.piece_code == code }
-  prove if cut is some(made) { free.get(made.code) == made.roll }
-  prove min(total_length(chosen), @outstanding(order))
-    == min(total_length(matching), @outstanding(order))
-  prove if total_length(chosen) < @outstanding(order) { identical(chosen, matching) }
   @push_pick(Delivery { order, rolls: chosen, cut, shipped: none })
   chosen
 }

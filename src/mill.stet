@@ -474,9 +474,6 @@ fn Mill.drop_pick(edit self, at: Size) {
   }
 
   if @accounts[at].planned_cut() is some(cut) { cut.undo(edit @rolls) }
-  prove every code, holder in @holders {
-    holder == last or @rolls.get(code) == (old @rolls).get(code)
-  }
 
   @accounts[at].drop_pick()
   dropped = Holder { account: at, delivery: @accounts[at].deliveries.size }

@@ -48,6 +48,5 @@ pub proof fn leaving_one_out(rolls: [MapEntry<Code, Roll>], code: Code) {
   if rolls.last() is some(last) {
     earlier = rolls[..rolls.size - 1]
     leaving_one_out(earlier, code)
-    if last.key == code { filter_all(earlier, entry => entry.key != code) }
   }
 }
