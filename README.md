@@ -41,18 +41,38 @@ shade: warning: navy for Acme is running out. 0.00 m matches, which is 105.00 m 
 ```
 R3 is close enough to the sample, but too far from what Acme last received, so it stays in stock.
 
+## Cutting
+Rolls go whole, unless an order has a limit and they'd take it beyond that. Then the longest is cut, so
+that the order gets exactly what it still needs.
+
+```console
+$ shade approve Brook red 40 50 30 --tolerance 1
+Brook approved red: L* 40.00, a* 50.00, b* 30.00, within 1.00.
+$ shade add-roll R4 40 50.2 30 500
+Added roll R4, 500.00 m.
+$ shade order B1 Brook red 50 --over 5
+Added order B1, 50.00 m, at most 52.50 m.
+$ shade pick B1 | tail -n 1
+CUT: take 50.00 m from roll R4 and label it R4/1. The other 450.00 m stays as R4.
+$ shade ship B1 R4/1
+Shipped order B1 to Brook: 1 roll, 50.00 m. The order is complete.
+Roll R4 is back in stock with 450.00 m.
+```
+Until the piece ships, the whole roll is held. But `stock` already counts the rest, and a short order
+that it would match gets a LATER line.
+
 ## Commands
 | Command | What it does |
 |-|-|
 | `add-roll ROLL L A B METERS` | Enters a roll. |
 | `remove-roll ROLL` | Takes a free roll out of stock. |
 | `approve CUSTOMER SHADE L A B --tolerance DELTA` | Enters an approved sample. `--correct` replaces one that has no orders. |
-| `order ORDER CUSTOMER SHADE METERS` | Enters an order. |
+| `order ORDER CUSTOMER SHADE METERS` | Enters an order. `--over PERCENT` limits how far it may run over, in all its deliveries together. |
 | `pick ORDER` | Promises matching rolls to it, and prints the picking list. If that changes the rolls that it had, the first line says VOID, and which to put back. |
 | `list ORDER` | Prints that list again. If the order is short and more cloth matches now, it says so. |
-| `ship ORDER [ROLL...]` | Confirms that the rolls were sent today. If you name the rolls that left, it's refused unless they're exactly the picked ones. `--partial` ships a short order and keeps the rest open. |
-| `release ORDER` | Frees its rolls, and keeps it open. |
-| `cancel ORDER` | Frees its rolls, and cancels what hasn't shipped. |
+| `ship ORDER [ROLL...]` | Confirms that the rolls were sent today. If you name the rolls that left, it's refused unless they're exactly the picked ones, with a piece in place of its roll. `--partial` ships a short order and keeps the rest open. |
+| `release ORDER` | Frees its rolls, whole, and keeps it open. |
+| `cancel ORDER` | Frees its rolls, whole, and cancels what hasn't shipped. |
 | `rolls`, `orders` | List the free rolls, and the open orders. |
 | `stock` | Shows how much free cloth matches each customer, how much of it others may take, and who is running low. |
 | `history CUSTOMER SHADE` | Prints each shipment, with its rolls' colors. |
@@ -67,11 +87,15 @@ trouble with a file, and 3 if `pick` came up short. NOTES.md has the finer rules
 **Proved,** for the records that any command leaves:
 1. Every roll that's promised or shipped is the right fabric, and is within tolerance of the approved
    sample and of every roll in the delivery before it.
-2. No roll is in two deliveries, whether promised or shipped.
+2. No roll or piece is in two deliveries, whether promised or shipped. Until a piece ships, the rest of
+   its roll is held, and is in no delivery.
 3. A customer has one account for each shade, so "the delivery before it" is the last that they
    received. An order's code is in one account.
+4. An order with a limit is never promised or sent more than that, counting all its deliveries.
+5. A cut is planned only for an order with a limit, and gives it exactly what it still needs. The piece
+   and the rest add up to the roll, and have its color and fabric.
 
-**Checked on every load:** a file that has been edited to break one of those three is rejected. An
+**Checked on every load:** a file that has been edited to break one of those five is rejected. An
 edit that keeps them, such as deleting a free roll, isn't noticed.
 
 **Proved,** for each change to the records:
@@ -87,15 +111,25 @@ edit that keeps them, such as deleting a free roll, isn't noticed.
   refused only if its code is in use or its shade isn't approved, and it goes to that customer's shade.
 - An order keeps its promised rolls until it is itself picked again, shipped, released or canceled.
 - A sample and its tolerance don't change while they have orders or deliveries, and a shipment never
-  changes.
+  changes. An order keeps its length and its limit.
+- A roll is cut only if all of it would take the order beyond its limit.
+- Only entering or removing a roll changes the total length of cloth on record. `release` and `cancel`
+  free a roll that was to be cut, whole, and its piece's code is unused again. `ship` frees the rest.
 
 **Also proved:**
+- A limit is the length plus the percentage, rounded down to 0.01 m.
+- None of the chosen rolls is to spare, so a cut always leaves a piece.
+- The roll that's cut is the longest that was chosen, or of equals the first in sorted order, and its
+  piece's code wasn't on record. That it has the lowest number is only tested.
+- If a cut is planned, `pick` and `list` end with its CUT line.
+- The rests that are found for the LATER lines are just those that match. Printing them is only tested.
 - Cloth of the right fabric that's dyed exactly to the sample always matches.
 - The line on how far a pick's rolls differ says CAUTION just when two are beyond the tolerance.
 - `list` ends a short order's list with the missing length, or asks for a new pick if a free roll
   matches.
-- Unless a customer has a covered pick, `Matching` is the length of the free rolls that `pick` would
-  accept for them. With a covered pick, it's those that match the sample and that pick.
+- `Matching` counts the free rolls and the rests of planned cuts. Unless a customer has a covered pick,
+  it's the length of those that match the sample and the last shipment, as `pick` requires. With a
+  covered pick, it's those that match the sample and that pick.
 - A regular counts as low just when `Matching`, less `For others`, is below `To pick` plus
   `Usual order`. Working out those last three, and printing the warning, is only tested.
 - A command writes the file at most once, and only by the standard library's locked update.
@@ -107,12 +141,11 @@ a command that crashes, as it would if a total of lengths overflowed.
 
 **Only tested:**
 - Against a plain model with several customers, shades and fabrics: when the other commands are
-  allowed, the stock figures and warnings, the open orders, and the figures in a picking list and a
-  history.
-- That the chosen rolls are close together and to the previous delivery, with none to spare. The
-  search isn't exhaustive, so it can miss the closest group. When an order needs nearly all of the
-  only rolls that are within tolerance of one another, it can print a CAUTION that another choice
-  would have avoided.
+  allowed, the stock figures and warnings, the open orders, the LATER lines, and the figures in a
+  picking list and a history.
+- That the chosen rolls are close together and to the previous delivery. The search isn't exhaustive,
+  so it can miss the closest group. When an order needs nearly all of the only rolls that are within
+  tolerance of one another, it can print a CAUTION that another choice would have avoided.
 - The command line, the messages and the rolls that they name, and which warnings count as new.
 - Saving, through crashes, power cuts and several people working at once.
 
