@@ -1,8 +1,10 @@
 # Notes
 
 ## Open questions
-1. **Should `list` print the LATER lines of a short order that got no rolls at all?** It doesn't: it
-   still refuses an order with no rolls, since exit codes were to stay as they are. `pick` prints them.
+1. **What should `amend` do if the picked rolls would go beyond the order's new limit?** Say that 100 m
+   is picked for an order of 100 m with `--over 5`, and it's amended to 50 m. The ticket has it keep its
+   rolls, but rule 11 allows it only 52.50 m. So that `amend` is refused with exit 1, and says to release
+   the order first. The other ways are to cut or drop rolls that may be on the dock, or to bend rule 11.
 
 ## Rules that must always hold
 1. Every roll that a customer is promised or sent is within tolerance of the sample that they
@@ -21,6 +23,9 @@
 11. An order with a limit is never promised or sent more than that, counting all its deliveries.
 12. Cutting neither makes nor loses cloth: a piece and its rest add up to the roll, with its color and
     fabric, and releasing gives the whole roll back.
+13. Only `amend` changes an order's length, and nothing changes its percentage.
+14. `amend` leaves every other order, and its rolls, as they were.
+15. A refused `amend` changes nothing.
 
 ## Other rules
 - The difference between two colors is the straight distance between them in CIELAB (ΔE\*ab, 1976).
@@ -40,12 +45,19 @@
 - Until it ships, a cut is only planned. The whole roll is held, and `add-roll` and `remove-roll` refuse
   both codes. `release` and `cancel` free the roll whole, and the piece's code is unused again. Once it
   has shipped, the rest is an ordinary free roll.
+- An amended order keeps its code, its place among the orders and its picked rolls, even if fewer would
+  do. If they no longer cover it, it's short like any other. Its limit, `Usual order` and the warnings
+  follow the new length, and it's still one order, so it makes nobody a regular.
+- `amend` gives the first of these refusals that applies: there's no such open order, the new length
+  isn't more than what has shipped, a cut is planned for it, or what's shipped and picked is beyond the
+  new limit. The same length again is allowed, but not while a cut is planned.
 - A customer has one picked order for each shade at a time, since whichever ships first is the
   other's previous delivery. A partial shipment counts as a previous delivery too.
 - The missing length is what's still to ship, less all the matching rolls that are free or promised to
   that order. The rest of a planned cut isn't free, so it doesn't count, and doesn't lead to PICK AGAIN.
 - A short order's `pick` and `list` have a LATER line for each such rest that matches the sample and
   the last shipment. They're sorted by roll, just before the SHORT or PICK AGAIN line.
+- `list` refuses an order that has no rolls, even a short one. `pick` shows its LATER lines.
 - A short order keeps the rolls that it was given. Picking it again chooses afresh, and may swap
   them. Picking a covered order again changes nothing.
 - When `pick` adds or drops rolls of an order that had some, its first line says that the earlier list
