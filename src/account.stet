@@ -99,14 +99,21 @@ pub type Account {
       and order.over is not none
       and given_to(last.order, @deliveries) == order.length.units
   }
-  // An order keeps the length and the limit that it was entered with.
-  claim every method {
-    every code, order in @orders {
-      if (old @orders).get(code) is some(was) {
-        order.length == was.length and order.over == was.over
-      }
-    }
+  // Only `amend` changes an order's length, and nothing changes its percentage.
+  claim every method except [amend] { keeps_lengths(old self, self) }
+  claim every method { keeps_percentages(old self, self) }
+
+pub spec fn keeps_lengths(before: Account, after: Account) -> Bool {
+  every code, order in after.orders {
+    if before.orders.get(code) is some(was) { order.length == was.length }
   }
+}
+
+pub spec fn keeps_percentages(before: Account, after: Account) -> Bool {
+  every code, order in after.orders {
+    if before.orders.get(code) is some(was) { order.over == was.over }
+  }
+}
 
 pub Account is Json
 
@@ -252,6 +259,26 @@ pub fn Account.add_order(edit self, code: Code, order: Order) {
   require not @orders.has(code)
 
   @orders[code] = order
+}
+
+// The order keeps its rolls, since they may be on the loading dock. So it's refused if they'd
+// go beyond its new limit.
+pub fn Account.amend(edit self, order: Code, length: Length) {
+  require @orders.has(order)
+
+  shipped = @shipped_length(order)
+  if length <= shipped { fail Refusal.already_shipped(order, shipped) }
+  if @pick() is some(pick) and pick.order == order and pick.cut is not none {
+    fail Refusal.cut_is_planned(order)
+  }
+
+  amended = Order { ..@orders[order], length }
+  given = shipped + @picked_length(order)
+  if amended.limit() is some(limit) and given > limit {
+    fail Refusal.beyond_new_limit(order, given, limit)
+  }
+
+  @orders[order] = amended
 }
 
 // Chooses rolls for the order from those that are free, and returns them. If none match, there's no

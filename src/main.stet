@@ -34,6 +34,8 @@ type Command =
   | approve(customer: Name, shade: Name, l: Lightness, a: Axis, b: Axis, ApproveOptions)
   // enter an order for an approved shade
   | order(order: Code, customer: Name, shade: Name, meters: Length, OrderOptions)
+  // change an open order's length, counting what has shipped
+  | amend(order: Code, meters: Length)
   // promise matching rolls to an order, and print its picking list
   | pick(order: Code)
   // print an order's picking list again
@@ -210,6 +212,12 @@ fn run(file: Path, command: Command) -> Outcome {
       (customer, shade) = spelling.account(mill, typed_customer, typed_shade)
       mill.add_order(order, customer, shade, length, options.over)
       Outcome { output: reports.order_receipt(mill.account_of(order), order) }
+    })
+    :amend(typed, length) => change(file, (edit mill) => {
+      order = spelling.order(mill, typed)
+      old_length = mill.account_of(order).orders[order].length
+      mill.amend(order, length)
+      Outcome { output: reports.amendment_receipt(mill.account_of(order), order, old_length) }
     })
     :pick(typed) => change(file, (edit mill) => {
       order = spelling.order(mill, typed)

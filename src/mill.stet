@@ -307,6 +307,12 @@ pub fn Mill.add_order(
   @accounts[at].add_order(order, Order { length, over })
 }
 
+// Changes an open order's length, which counts what has shipped.
+pub fn Mill.amend(edit self, order: Code, length: Length) {
+  at = @find_open_order(order)
+  @accounts[at].amend(order, length)
+}
+
 pub fn Mill.account_with_pick(self, order: Code) -> read Account { @accounts[@find_pick(order)] }
 
 // All the matching cloth that an account's next delivery could have: the rolls that are free, and

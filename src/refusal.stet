@@ -16,6 +16,9 @@ pub type Refusal =
   | wrong_rolls(order: Code, not_picked: Set<Code>, not_given: Set<Code>)
   | nothing_picked(Code)
   | another_is_picked(Code)
+  | already_shipped(order: Code, shipped: Meters)
+  | cut_is_planned(Code)
+  | beyond_new_limit(order: Code, given: Meters, limit: Meters)
 
 pub fn Refusal.message(self) -> Text {
   match self {
@@ -38,6 +41,12 @@ pub fn Refusal.message(self) -> Text {
     :nothing_picked(order) => "no rolls are picked for order {order}"
     :another_is_picked(other) =>
       "ship or release order {other} first, since the next delivery has to match it"
+    :already_shipped(order, shipped) =>
+      "order {order} has to be longer than the {shipped} m that has shipped. To end it, cancel it"
+    :cut_is_planned(order) => "a cut is planned for order {order}, so release it first"
+    :beyond_new_limit(order, given, limit) =>
+      "order {order} could then have at most {limit} m, but {given} m is picked or shipped, "
+        + "so release it first"
   }
 }
 

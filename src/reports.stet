@@ -1,6 +1,6 @@
 // The text that the commands print.
 import unicode
-import ./account { Account, Approval, Delivery }
+import ./account { Account, Approval, Delivery, Order }
 import ./color { difference, is_within, largest_difference }
 import ./cutting { Cut }
 import ./mill { Mill }
@@ -50,10 +50,17 @@ pub fn free_rolls(mill: Mill) -> Text {
   "{columns(rows, 2)}Free: {amount(free)}\n"
 }
 
-pub fn order_receipt(account: Account, code: Code) -> Text {
-  order = account.orders[code]
+fn length_and_limit(order: Order) -> Text {
   at_most = if order.limit() is some(limit) { ", at most {limit} m" } else { "" }
-  "Added order {code}, {order.length} m{at_most}.\n"
+  "{order.length} m{at_most}"
+}
+
+pub fn order_receipt(account: Account, code: Code) -> Text {
+  "Added order {code}, {length_and_limit(account.orders[code])}.\n"
+}
+
+pub fn amendment_receipt(account: Account, code: Code, old_length: Meters) -> Text {
+  "Changed order {code} from {old_length} m to {length_and_limit(account.orders[code])}.\n"
 }
 
 pub fn open_orders(mill: Mill) -> Text {
