@@ -30,7 +30,7 @@ data ModelRoll {
 // One customer's one shade.
 type Buyer = acme_navy | acme_red | brook_navy | brook_red
 data Sample { customer: Text, shade: Text, fabric: Code?, point: Point, tolerance: Int }
-data ModelOrder { code: Int, buyer: Buyer, length: Int, limit: Int?, outstanding: Int }
+data ModelOrder { code: Int, buyer: Buyer, length: Int, over: Int?, outstanding: Int }
 data Shipment { order: Int, buyer: Buyer, rolls: List<Int>, date: time.Date }
 
 data Model {
@@ -62,6 +62,8 @@ fn ModelRoll.entered(self) -> Roll {
   Roll { fabric: @fabric, color: @point.color(), length: Meters.units(@length) }
 }
 
+fn ModelOrder.limit(self) -> Int? { @length * (10_000 + try @over) / 10_000 }
+
 fn code_of(number: Int) -> Code { Code("{number}") }
 
 // A position that has no roll yet stands for a code that isn't on record.
@@ -76,6 +78,10 @@ fn Model.rolls_at(self, place: Place) -> List<Int> {
 fn Model.length_of(self, rolls: [Int]) -> Int { rolls.sum(at => @rolls[at].length) }
 
 fn Model.promised_length(self, code: Int) -> Int { @length_of(@rolls_at(:promised(code))) }
+
+fn Model.shipped_length(self, code: Int) -> Int {
+  @length_of(@shipments.filter(shipment => shipment.order == code).flat_map(each => each.rolls))
+}
 
 fn Model.picked_order(self, buyer: Buyer) -> ModelOrder? {
   @orders.first_where(order => order.buyer == buyer and @promised_length(order.code) > 0)
@@ -115,7 +121,7 @@ fn Model.cut_for(self, code: Int) -> (Int, Int)? {
 }
 
 fn Model.plan_cut(edit self, order: ModelOrder) {
-  limit = order.limit else return
+  limit = order.limit() else return
   chosen = @rolls_at(:promised(order.code))
   if order.length - order.outstanding + @length_of(chosen) <= limit { return }
 
@@ -233,7 +239,8 @@ fn expect_open_orders(mill: Mill, model: Model) {
     (customer, shade) = buyer.names()
     for order in model.orders.filter(each => each.buyer == buyer and each.outstanding > 0) {
       shipped = order.length - order.outstanding
-      ordered = "{hundredths(order.length)} {order.limit.map(limit => hundredths(limit)) else "-"}"
+      ordered =
+        "{hundredths(order.length)} {order.limit().map(limit => hundredths(limit)) else "-"}"
       lengths = [shipped, model.promised_length(order.code), model.to_pick(order)]
       progress = lengths.map(each => hundredths(each)).join(" ")
       rows.push("{order.code} {customer} {shade} {ordered} {progress}")
@@ -286,7 +293,8 @@ fn Model.approval_line(self, buyer: Buyer) -> Text {
 }
 
 fn expect_picking_list(mill: Mill, model: Model, code: Int) {
-  ModelOrder { buyer, outstanding, .. } = model.order(code) else panic("it was just picked")
+  ModelOrder { buyer, outstanding, .. } =
+    model.order(code) else panic("it was just picked or amended")
   var list = "Picking list for order {code}\n{model.approval_line(buyer)}"
   list.add(match model.shipments.last_where(shipment => shipment.buyer == buyer) {
     some(last) => "The previous delivery was on {last.date}, for order {last.order}.\n"
@@ -443,9 +451,34 @@ fn add_order(edit mill: Mill, edit model: Model, edit rng: random.Rng) {
   )
   if not may_order { return }
 
-  limit = over.map(units => length * (10_000 + units) / 10_000)
-  model.orders.push(ModelOrder { code, buyer, length, limit, outstanding: length })
+  model.orders.push(ModelOrder { code, buyer, length, over, outstanding: length })
   model.next_code = max(model.next_code, code + 1)
+}
+
+// It's often at or beside what has shipped, or that and what's picked.
+fn some_new_length(model: Model, code: Int, edit rng: random.Rng) -> Int {
+  unrelated = some_length(1 + rng.below(16), edit rng)
+  order = model.order(code) else return unrelated
+  shipped = model.shipped_length(code)
+  near = one_of([unrelated, order.length, shipped, shipped + model.promised_length(code)], edit rng)
+  max(near + one_of([-1, 0, 1], edit rng), 1)
+}
+
+fn amend(edit mill: Mill, edit model: Model, code: Int, length: Int) {
+  shipped = model.shipped_length(code)
+  given = shipped + model.promised_length(code)
+  may_amend = model.order(code) is some(order)
+    and order.outstanding > 0
+    and length > shipped
+    and model.cut_for(code) is none
+    and given <= (ModelOrder { ..order, length }.limit() else given)
+  expect is_allowed(() => mill.amend(code_of(code), Meters.units(length))) == may_amend
+  if not may_amend { return }
+
+  edit amended = model.orders.first_where(each => each.code == code) else panic("it's open")
+  amended.length = length
+  amended.outstanding = length - shipped
+  if model.promised_length(code) > 0 { expect_picking_list(mill, model, code) }
 }
 
 fn pick(edit mill: Mill, edit model: Model, code: Int) {
@@ -541,7 +574,7 @@ fn take_step(edit mill: Mill, edit model: Model, edit rng: random.Rng) {
     one_of(open, edit rng).code
   }
 
-  match if model.samples.is_empty() { 0 } else { rng.below(40) } {
+  match if model.samples.is_empty() { 0 } else { rng.below(45) } {
     0 | 1 => approve(edit mill, edit model, edit rng, is_correction: false)
     2 => approve(edit mill, edit model, edit rng, is_correction: true)
     3..=15 => add_roll(edit mill, edit model, edit rng)
@@ -553,13 +586,14 @@ fn take_step(edit mill: Mill, edit model: Model, edit rng: random.Rng) {
       ship(edit mill, edit model, code, named, partial: rng.below(3) > 0)
     }
     38 => release(edit mill, edit model, code)
-    else => cancel(edit mill, edit model, code)
+    39 => cancel(edit mill, edit model, code)
+    else => amend(edit mill, edit model, code, some_new_length(model, code, edit rng))
   }
 }
 
 test "a mill agrees with the plain model, and its records read back" (seed: u32) {
   var mill = Mill.new(), model = Model {}, rng = random.new(seed)
-  for _ in 0..300 {
+  for _ in 0..340 {
     take_step(edit mill, edit model, edit rng)
     free = model.rolls_at(:free).map(at => model.rolls[at])
     expect mill.free_rolls() == Map.of(free, roll => (roll.code, roll.entered()))
