@@ -1317,3 +1317,20 @@ test "a new length is read as an order's is" with scenarios {
     expect run_command("--help").stdout.contains("amend ORDER METERS")
   })
 }
+
+test "an amendment and another command at once act as if one ran after the other" with scenarios {
+  with_shade(() => {
+    given_a_pick_to_amend("--over 25")
+    if each(true, false) { given(["release A1"]) }
+    first = each("amend A1 30", "amend A1 80")
+    second = each("amend A1 55", "pick A1", "ship A1", "release A1", "cancel A1")
+    check_concurrent(first, second, reads: ["rolls", "orders", "list A1"])
+  })
+}
+
+test "whatever fails, an amendment is saved whole or not at all" with scenarios {
+  with_shade(() => {
+    given_a_pick_to_amend("--over 25")
+    check_all_or_nothing("amend A1 80", reads: ["orders", "list A1"])
+  })
+}

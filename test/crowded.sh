@@ -24,3 +24,7 @@ awk 'BEGIN {
 [ "$(grep -c 'is running out' warnings)" = 1 ]
 "$PROGRAM" order X2 C0 navy 0.01 > out 2> warnings
 [ "$(grep -c 'which leaves 0.01 m too little' warnings)" = 499 ]
+
+# A longer order changes everyone's warning.
+"$PROGRAM" amend X2 0.02 > out 2> warnings
+[ "$(grep -c 'which leaves 0.02 m too little' warnings)" = 499 ]

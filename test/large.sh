@@ -37,6 +37,11 @@ check 0 'approved' approve New red 0 200 -200 --tolerance 100
 check 0 'Added order' order A1 C0 navy 50000
 check 0 'Picked: 1,000 rolls, 50000.00 m' pick A1
 check 0 'Picked: 1,000 rolls, 50000.00 m' list A1
+check 0 'from 50000.00 m to 1000000.00 m' amend A1 1000000
+check 0 'PICK AGAIN: 950000.00 m' list A1
+check 0 'from 1000000.00 m to 0.01 m' amend A1 0.01
+check 0 'from 0.01 m to 50000.00 m' amend A1 50000
+check 0 'Picked: 1,000 rolls, 50000.00 m' list A1
 picked=$(grep -o '^R[0-9][0-9]*' out)
 check 1 'Given but not picked: X1, X10, ' ship A1 $(seq -f 'X%g' 1 1000)
 check 0 'The order is complete' ship A1 $picked
@@ -54,6 +59,7 @@ check 0 'approved' approve C500 navy 50 0 0 --tolerance 1
 check 0 'at most 49975.00 m' order A3 C0 navy 49975 --over 0
 check 0 'at most 2000000.00 m' order B1 C500 navy 1000000 --over 100
 check 0 'CUT: take 25.00 m' pick A3
+check 1 'a cut is planned' amend A3 50000
 check 3 'LATER: 25.00 m' pick B1
 check 0 'Released' release A3
 check 0 'Free: 49,000 rolls, 2450000.00 m' rolls
