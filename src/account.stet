@@ -261,10 +261,32 @@ pub fn Account.add_order(edit self, code: Code, order: Order) {
   @orders[code] = order
 }
 
+// A new length has to be more than what has shipped, with no cut planned, and its limit has to hold
+// all that the order has been given.
+pub spec fn Account.allows_length(self, order: Code, length: Length) -> Bool {
+  entered = @orders.get(order) else return false
+  given = given_to(order, @deliveries)
+  length.units > given - length_of(@promised(order)).units
+    and not (@pick()?.order == order and @planned_cut() is not none)
+    and if Order { ..entered, length }.limit() is some(limit) { given <= limit.units }
+}
+
+// The order has its new length, and all else is as it was.
+pub spec fn amends_one(before: Account, after: Account, order: Code, length: Length) -> Bool {
+  after.approval == before.approval
+    and identical(after.deliveries, before.deliveries)
+    and after.orders.keys() == before.orders.keys()
+    and every code, was in before.orders {
+      after.orders.get(code) == if code == order { Order { ..was, length } } else { was }
+    }
+}
+
 // The order keeps its rolls, since they may be on the loading dock. So it's refused if they'd
 // go beyond its new limit.
 pub fn Account.amend(edit self, order: Code, length: Length) {
   require @orders.has(order)
+  claim succeeds == (old self).allows_length(order, length)
+  claim if succeeds { amends_one(old self, self, order, length) } else { identical(self, old self) }
 
   shipped = @shipped_length(order)
   if length <= shipped { fail Refusal.already_shipped(order, shipped) }

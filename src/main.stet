@@ -187,6 +187,9 @@ fn reprint(mill: Mill, order: Code) -> Text {
 }
 
 fn run(file: Path, command: Command) -> Outcome {
+  // No other command can change an order's length.
+  claim if command is not :amend(_, _) { Mill.amend never called }
+
   match command {
     :add_roll(typed, l, a, b, length, options) => change(file, (edit mill) => {
       code = spelling.roll(mill, typed)

@@ -4,7 +4,10 @@ part mill_lemmas
 import json { Json }
 import time
 import unicode { name_key }
-import ./account { Account, Approval, Order, Overrun, a_cut_pick_is_covered }
+import ./account {
+  Account, Approval, Order, Overrun, a_cut_pick_is_covered, amends_one, keeps_lengths,
+  keeps_percentages,
+}
 import ./cutting { Cut }
 import ./names { Code, Name }
 import ./refusal { Refusal }
@@ -33,6 +36,13 @@ pub type Mill {
   // Only a change to a picked order can take its rolls away. Each of those leaves the others alone.
   claim every pub method except [pick, release, ship, cancel] {
     keeps_other_picks(old self, self, none)
+  }
+  // Only `amend` changes an order's length, and nothing changes its percentage.
+  claim every method except [amend] {
+    every at, account in old @accounts { keeps_lengths(account, @accounts[at]) }
+  }
+  claim every method {
+    every at, account in old @accounts { keeps_percentages(account, @accounts[at]) }
   }
   // Only entering or removing a roll changes how much cloth is on record.
   claim every pub method except [add_roll, remove_roll] {
@@ -309,6 +319,23 @@ pub fn Mill.add_order(
 
 // Changes an open order's length, which counts what has shipped.
 pub fn Mill.amend(edit self, order: Code, length: Length) {
+  claim succeeds == any account in old @accounts {
+    account.still_to_ship(order) > 0 and account.allows_length(order, length)
+  }
+
+  claim if fails { identical(self, old self) }
+
+  // Only that order's length changes. Every order keeps its place and its rolls.
+  claim identical(@rolls, old @rolls) and identical(@holders, old @holders)
+  claim @accounts.size == (old @accounts).size
+  claim every at, account in old @accounts {
+    if succeeds and account.orders.has(order) {
+      amends_one(account, @accounts[at], order, length)
+    } else {
+      identical(@accounts[at], account)
+    }
+  }
+
   at = @find_open_order(order)
   @accounts[at].amend(order, length)
 }
