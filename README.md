@@ -61,6 +61,20 @@ Roll R4 is back in stock with 450.00 m.
 Until the piece ships, the whole roll is held. But `stock` already counts the rest, and a short order
 that it would match gets a LATER line.
 
+## Changing an order
+`amend` gives an open order a new length, which counts what has shipped. Its limit follows.
+
+```console
+$ shade approve Cole green 60 -30 20 --tolerance 1
+Cole approved green: L* 60.00, a* -30.00, b* 20.00, within 1.00.
+$ shade order C1 Cole green 50 --over 5
+Added order C1, 50.00 m, at most 52.50 m.
+$ shade amend C1 80
+Changed order C1 from 50.00 m to 80.00 m, at most 84.00 m.
+```
+The order keeps its picked rolls, even if fewer would do, and is short if they no longer cover it.
+Release it first if a cut is planned for it, or if its rolls would go beyond the new limit.
+
 ## Commands
 | Command | What it does |
 |-|-|
@@ -68,6 +82,7 @@ that it would match gets a LATER line.
 | `remove-roll ROLL` | Takes a free roll out of stock. |
 | `approve CUSTOMER SHADE L A B --tolerance DELTA` | Enters an approved sample. `--correct` replaces one that has no orders. |
 | `order ORDER CUSTOMER SHADE METERS` | Enters an order. `--over PERCENT` limits how far it may run over, in all its deliveries together. |
+| `amend ORDER METERS` | Changes an open order's length in all, which has to be more than what has shipped. It keeps its rolls and its percentage. |
 | `pick ORDER` | Promises matching rolls to it, and prints the picking list. If that changes the rolls that it had, the first line says VOID, and which to put back. |
 | `list ORDER` | Prints that list again. If the order is short and more cloth matches now, it says so. |
 | `ship ORDER [ROLL...]` | Confirms that the rolls were sent today. If you name the rolls that left, it's refused unless they're exactly the picked ones, with a piece in place of its roll. `--partial` ships a short order and keeps the rest open. |
@@ -111,14 +126,18 @@ edit that keeps them, such as deleting a free roll, isn't noticed.
   refused only if its code is in use or its shade isn't approved, and it goes to that customer's shade.
 - An order keeps its promised rolls until it is itself picked again, shipped, released or canceled.
 - A sample and its tolerance don't change while they have orders or deliveries, and a shipment never
-  changes. An order keeps its length and its limit.
+  changes.
+- Only `amend` changes an order's length, and nothing changes its percentage.
+- `amend` is allowed just when the order is open, the new length is more than what has shipped, no cut
+  is planned for it, and any new limit holds what's shipped and picked. It sets that order's length,
+  and leaves every other order, their places and all rolls as they were. A refused one changes nothing.
 - A roll is cut only if all of it would take the order beyond its limit.
 - Only entering or removing a roll changes the total length of cloth on record. `release` and `cancel`
   free a roll that was to be cut, whole, and its piece's code is unused again. `ship` frees the rest.
 
 **Also proved:**
 - A limit is the length plus the percentage, rounded down to 0.01 m.
-- None of the chosen rolls is to spare, so a cut always leaves a piece.
+- When rolls are chosen, none of them is to spare, so a cut always leaves a piece.
 - The roll that's cut is the longest that was chosen, or of equals the first in sorted order, and its
   piece's code wasn't on record. That it has the lowest number is only tested.
 - If a cut is planned, `pick` and `list` end with its CUT line.
