@@ -110,18 +110,19 @@ trouble with a file, and 3 if `pick` came up short. NOTES.md has the finer rules
 5. A cut is planned only for an order with a limit, and gives it exactly what it still needs. The piece
    and the rest add up to the roll, and have its color and fabric.
 
-**Checked on every load:** a file that has been edited to break one of those five is rejected. An
-edit that keeps them, such as deleting a free roll, isn't noticed.
+**Checked on every load:** a file that has been edited to break one of those five is rejected. Other
+edits aren't noticed, such as raising a tolerance, deleting a shipment and freeing its rolls, or
+changing a free roll, even the rest of a cut that has shipped.
 
 **Proved,** for each change to the records:
 - The missing length is exact. After `pick`, it's what is still to ship, less all the matching rolls
-  that were free or already the order's own. The report ends with that length if it's above 0, and
-  only then counts as short. No free roll matches an order that's left short.
+  that were free or already the order's own. The order counts as short just when that's above 0, and
+  the report then ends with the SHORT line. No free roll matches an order that's left short.
 - An open order can always be picked, unless another is picked for that customer's shade.
 - The report of `pick` begins with VOID just when the order had rolls, and one has come or gone.
-- An open order with a pick ships just when it's covered or `--partial` is given, and the rolls that
-  are named, if any, are exactly the picked ones. Just those rolls become the previous delivery. A
-  refused `ship` changes nothing.
+- `ship` refuses an open order that has rolls in just two cases: it's short and `--partial` isn't
+  given, or you name rolls that aren't exactly the picked ones. A refused `ship` changes nothing.
+  Otherwise, just the picked rolls become the previous delivery.
 - Without `--correct`, `approve` is refused only if that customer has approved that shade. `order` is
   refused only if its code is in use or its shade isn't approved, and it goes to that customer's shade.
 - An order keeps its promised rolls until it is itself picked again, shipped, released or canceled.
@@ -129,43 +130,46 @@ edit that keeps them, such as deleting a free roll, isn't noticed.
   changes.
 - Only `amend` changes an order's length, and nothing changes its percentage.
 - `amend` is allowed just when the order is open, the new length is more than what has shipped, no cut
-  is planned for it, and any new limit holds what's shipped and picked. It sets that order's length,
-  and leaves every other order, their places and all rolls as they were. A refused one changes nothing.
+  is planned for it, and what's shipped and picked is within its new limit, if it has one. It changes
+  that order's length and nothing else. A refused one changes nothing.
 - A roll is cut only if all of it would take the order beyond its limit.
 - Only entering or removing a roll changes the total length of cloth on record. `release` and `cancel`
   free a roll that was to be cut, whole, and its piece's code is unused again. `ship` frees the rest.
 
 **Also proved:**
 - A limit is the length plus the percentage, rounded down to 0.01 m.
-- When rolls are chosen, none of them is to spare, so a cut always leaves a piece.
-- The roll that's cut is the longest that was chosen, or of equals the first in sorted order, and its
-  piece's code wasn't on record. That it has the lowest number is only tested.
+- A piece's code wasn't already on record. That it has the lowest number is only tested.
 - If a cut is planned, `pick` and `list` end with its CUT line.
-- The rests that are found for the LATER lines are just those that match. Printing them is only tested.
 - Cloth of the right fabric that's dyed exactly to the sample always matches.
-- The line on how far a pick's rolls differ says CAUTION just when two are beyond the tolerance.
-- `list` ends a short order's list with the missing length, or asks for a new pick if a free roll
-  matches.
-- `Matching` counts the free rolls and the rests of planned cuts. Unless a customer has a covered pick,
-  it's the length of those that match the sample and the last shipment, as `pick` requires. With a
-  covered pick, it's those that match the sample and that pick.
+- `list` ends a short order's list with the SHORT line, or with PICK AGAIN if a free roll matches.
+- `Matching` adds up the free rolls, and the rests of planned cuts, that match the sample and the last
+  shipment. If the customer has a pick that covers its order, that stands in for the last shipment.
 - A regular counts as low just when `Matching`, less `For others`, is below `To pick` plus
-  `Usual order`. Working out those last three, and printing the warning, is only tested.
-- A command writes the file at most once, and only by the standard library's locked update.
+  `Usual order`. Working out those last three, `Low by` and who is a regular is only tested.
+- A command writes the file at most once, and under a lock.
 
-**Where the proofs stop.** They're about the records in memory. That a command passes on what was
-typed, makes the right change, saves the result and prints its report is only tested. So is that the
-saved file loads again, and which spellings count as the same name or code. The proofs say nothing of
-a command that crashes, as it would if a total of lengths overflowed.
+**Proved for one step of a command.** That the command uses the step correctly is only tested.
+- The rolls that are chosen for a length include none to spare.
+- The roll to cut is the longest that was chosen, or of equals the first in sorted order.
+- The rests that are found for the LATER lines are just those that match.
+- The line on how far a pick's rolls differ says CAUTION just when two are beyond the tolerance.
 
-**Only tested:**
+**Where the proofs stop.** They're about the records in memory, and say nothing of a command that
+crashes, as it would if a total of lengths overflowed. For every rule above, these are only tested:
+- That a command records what was typed and does what was asked, such as that `add-roll` keeps the
+  measurements that you gave, and that `cancel` closes the order.
+- Which spellings count as the same name or code.
+- The words, figures and roll codes that are printed, even in the SHORT, CUT and VOID lines.
+- That the records are saved, and load again.
+
+**Also only tested:**
 - Against a plain model with several customers, shades and fabrics: when the other commands are
   allowed, the stock figures and warnings, the open orders, the LATER lines, and the figures in a
   picking list and a history.
 - That the chosen rolls are close together and to the previous delivery. The search isn't exhaustive,
   so it can miss the closest group. When an order needs nearly all of the only rolls that are within
   tolerance of one another, it can print a CAUTION that another choice would have avoided.
-- The command line, the messages and the rolls that they name, and which warnings count as new.
+- Which warnings count as new.
 - Saving, through crashes, power cuts and several people working at once.
 
 With 50,000 rolls and 500 customers, a command takes about 0.2 s, or up to 1 s if they all have orders
