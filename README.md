@@ -111,7 +111,7 @@ trouble with a file, and 3 if `pick` came up short. NOTES.md has the finer rules
    and the rest add up to the roll, and have its color and fabric.
 
 **Checked on every load:** a file that has been edited to break one of those five is rejected. Other
-edits aren't noticed, such as raising a tolerance, deleting a shipment and freeing its rolls, or
+edits can go unnoticed, such as raising a tolerance, deleting a shipment and freeing its rolls, or
 changing a free roll, even the rest of a cut that has shipped.
 
 **Proved,** for each change to the records:
