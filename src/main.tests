@@ -1334,3 +1334,42 @@ test "whatever fails, an amendment is saved whole or not at all" with scenarios 
     check_all_or_nothing("amend A1 80", reads: ["orders", "list A1"])
   })
 }
+
+// Order A1, for 101 m, has had 50 m at a* 1, and then a scrap that's just like the sample.
+fn given_two_partial_shipments() {
+  given([approve_navy, "order A1 Acme navy 101"])
+  for roll in ["R1 50 1 0 50", "R2 50 0 0 1"] {
+    given(["add-roll {roll}"])
+    expect run_command("pick A1").exit_code == 3
+    given(["ship A1 --partial"])
+  }
+}
+
+fn sent_caution(difference: Str) -> Text {
+  "CAUTION: these rolls differ from those already sent for this order by up to {difference}, "
+    + "which is beyond the tolerance."
+}
+
+test "there's a caution if a pick is far from an earlier part of its order" with scenarios {
+  with_shade(() => {
+    date = time.date(Clock.now())
+    given_two_partial_shipments()
+    given(["add-roll R3 50 -1 0 30", "add-roll R4 50 -0.8 0 15"])
+    list = """
+      Picking list for order A1
+      Acme approved navy: L* 50.00, a* 0.00, b* 0.00, within 1.00.
+      The previous delivery was on {date}, for order A1.
+
+      Roll     L*     a*    b*  Meters  From sample  From previous
+      R3    50.00  -1.00  0.00   30.00         1.00           1.00
+      R4    50.00  -0.80  0.00   15.00         0.80           0.80
+
+      Picked: 2 rolls, 45.00 m. The order needs 50.00 m.
+      These rolls differ from one another by up to 0.20.
+      {sent_caution("2.00")}
+      SHORT: 5.00 m of matching cloth is missing.
+      """
+    expect run_command("pick A1") == CommandResult { exit_code: 3, stdout: "{list}\n" }
+    expect_output("list A1", list)
+  })
+}
