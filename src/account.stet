@@ -219,6 +219,20 @@ pub spec fn Account.matches(self, roll: Roll) -> Bool {
     }
 }
 
+// Whether one of the pick's rolls is beyond the tolerance from one of this delivery's.
+pub spec fn is_far_from(pick: Delivery, other: Delivery, tolerance: Tolerance) -> Bool {
+  any _, first in pick.rolls {
+    any _, second in other.rolls { not is_within(first.color, second.color, tolerance) }
+  }
+}
+
+// All the rolls of an order are sewn together, whether they're picked or have shipped.
+pub spec fn Account.needs_caution(self) -> Bool {
+  @pick() is some(pick) and any part in @deliveries {
+    part.order == pick.order and is_far_from(pick, part, @approval.tolerance)
+  }
+}
+
 // Drift never leaves a customer beyond help: cloth that's dyed exactly to the sample always
 // matches.
 pub proof fn the_sample_always_matches(account: Account, roll: Roll) {

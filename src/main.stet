@@ -124,6 +124,8 @@ fn pick(edit mill: Mill, order: Code) -> Outcome {
 
   claim if succeeds and shortage > 0 { result.output.ends_with(reports.shortage_line(shortage)) }
 
+  claim if succeeds and mill.account_of(order).needs_caution() { result.output.contains("CAUTION") }
+
   // If a roll is to be cut, it ends with how.
   claim if succeeds and mill.account_of(order).planned_cut() is some(cut) {
     result.output.ends_with(reports.cut_line(cut))
@@ -171,6 +173,8 @@ fn reprint(mill: Mill, order: Code) -> Text {
   claim if succeeds and account.planned_cut() is some(cut) {
     result.ends_with(reports.cut_line(cut))
   }
+
+  claim if succeeds and account.needs_caution() { result.contains("CAUTION") }
 
   picked = mill.account_with_pick(order)
   prove identical(picked, account)

@@ -79,9 +79,11 @@ fn Model.length_of(self, rolls: [Int]) -> Int { rolls.sum(at => @rolls[at].lengt
 
 fn Model.promised_length(self, code: Int) -> Int { @length_of(@rolls_at(:promised(code))) }
 
-fn Model.shipped_length(self, code: Int) -> Int {
-  @length_of(@shipments.filter(shipment => shipment.order == code).flat_map(each => each.rolls))
+fn Model.sent_for(self, code: Int) -> List<Int> {
+  @shipments.filter(shipment => shipment.order == code).flat_map(each => each.rolls)
 }
+
+fn Model.shipped_length(self, code: Int) -> Int { @length_of(@sent_for(code)) }
 
 fn Model.picked_order(self, buyer: Buyer) -> ModelOrder? {
   @orders.first_where(order => order.buyer == buyer and @promised_length(order.code) > 0)
@@ -317,6 +319,12 @@ fn expect_picking_list(mill: Mill, model: Model, code: Int) {
     list.add("CAUTION: {sentence}, which is beyond the tolerance.")
   } else if rolls.size > 1 {
     list.add("{sentence}.")
+  }
+
+  drift = furthest(model.points(rolls), model.points(model.sent_for(code)))
+  if drift > model.samples[buyer].tolerance {
+    list.add("\nCAUTION: these rolls differ from those already sent for this order by up to ")
+    list.add("{hundredths(drift)}, which is beyond the tolerance.")
   }
 
   if model.cut_for(code) is some((whole, piece)) {
@@ -617,4 +625,18 @@ test "the stock warnings agree with the plain model when buyers compete" (seed: 
   for _ in 0..rng.below(16) { add_order(edit mill, edit model, edit rng) }
   for _ in 0..rng.below(3) { pick(edit mill, edit model, rng.below(model.next_code + 1)) }
   expect_stock(mill, model)
+}
+
+// Cloth trickles in here, so that orders ship in many parts, with other orders' in between.
+test "the picking lists agree with the plain model when orders ship in parts" (seed: u32) {
+  var mill = Mill.new(), model = Model {}, rng = random.new(seed)
+  approve(edit mill, edit model, edit rng, is_correction: false)
+  for _ in 0..8 { add_order(edit mill, edit model, edit rng) }
+  for order in copy model.orders { amend(edit mill, edit model, order.code, 50_000) }
+  for _ in 0..40 {
+    code = rng.below(model.next_code + 1)
+    for _ in 0..rng.below(4) { add_roll(edit mill, edit model, edit rng) }
+    pick(edit mill, edit model, code)
+    ship(edit mill, edit model, code, [], partial: true)
+  }
 }

@@ -122,6 +122,7 @@ fn spread_line(pick: Delivery, approval: Approval) -> Text {
 
 pub fn picking_list(account: Account, order: Code) -> Text {
   claim result.starts_with("Picking list")
+  claim if account.needs_caution() { result.contains("CAUTION") }
   claim if account.planned_cut() is some(cut) { result.ends_with(cut_line(cut)) }
 
   var text = "Picking list for order {order}\n{approval_line(account.approval)}"
