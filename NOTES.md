@@ -26,6 +26,8 @@
 13. Only `amend` changes an order's length, and nothing changes its percentage.
 14. `amend` leaves every other order, and its rolls, as they were.
 15. A refused `amend` changes nothing.
+16. A picking list, however long, says CAUTION just when one of its rolls is beyond the tolerance from
+    another on it, or from one already shipped for that order.
 
 ## Other rules
 - The difference between two colors is the straight distance between them in CIELAB (ΔE\*ab, 1976).
@@ -33,6 +35,9 @@
 - The rolls of one delivery needn't be within tolerance of one another. The closest group that's found
   is preferred, and if two of its rolls are beyond the tolerance, the picking list says CAUTION. That
   isn't a shortage. The search needn't find the closest group there is.
+- The CAUTION about rolls already sent for the order gives the largest difference from any of them. It
+  follows the `Picked` line and any line on how the rolls differ from one another, and precedes CUT,
+  LATER, SHORT and PICK AGAIN. It changes neither the rolls that are chosen nor the exit code.
 - An order may get more than it asked for, and a closer color counts for more than a smaller surplus.
   A limit makes no difference to which rolls are chosen.
 - An order's limit is its length plus the `--over` percentage, rounded down to 0.01 m. An order with

@@ -41,6 +41,9 @@ shade: warning: navy for Acme is running out. 0.00 m matches, which is 105.00 m 
 ```
 R3 is close enough to the sample, but too far from what Acme last received, so it stays in stock.
 
+A list says CAUTION if one of its rolls is beyond the tolerance from another on it, or from one that has
+already shipped for the same order. That's only a warning.
+
 ## Cutting
 Rolls go whole, unless an order has a limit and they'd take it beyond that. Then the longest is cut, so
 that the order gets exactly what it still needs.
@@ -139,6 +142,9 @@ changing a free roll, even the rest of a cut that has shipped.
 **Also proved:**
 - A limit is the length plus the percentage, rounded down to 0.01 m.
 - A piece's code wasn't already on record. That it has the lowest number is only tested.
+- However long the list, `pick` and `list` say CAUTION if one of its rolls is beyond the tolerance from
+  another on it, or from one already shipped for that order. That they don't say it otherwise is proved
+  for each of the two lines, below, and only tested for the whole list.
 - If a cut is planned, `pick` and `list` end with its CUT line.
 - Cloth of the right fabric that's dyed exactly to the sample always matches.
 - `list` ends a short order's list with the SHORT line, or with PICK AGAIN if a free roll matches.
@@ -152,7 +158,8 @@ changing a free roll, even the rest of a cut that has shipped.
 - The rolls that are chosen for a length include none to spare.
 - The roll to cut is the longest that was chosen, or of equals the first in sorted order.
 - The rests that are found for the LATER lines are just those that match.
-- The line on how far a pick's rolls differ says CAUTION just when two are beyond the tolerance.
+- The line on how far a pick's rolls differ says CAUTION just when two are beyond the tolerance. The line
+  on the rolls already sent for the order says it just when a picked roll is that far from one of them.
 
 **Where the proofs stop.** They're about the records in memory, and say nothing of a command that
 crashes, as it would if a total of lengths overflowed. For every rule above, these are only tested:

@@ -257,6 +257,27 @@ pub fn Account.accepts_after(self, previous: read Delivery?, roll: Roll) -> Bool
 
 pub fn Delivery.colors(self) -> List<Color> { @rolls.map((_, roll) => roll.color) }
 
+// The color of each roll that has shipped for an order.
+pub fn Account.colors_sent_for(self, order: Code) -> List<Color> {
+  claim every sent in @deliveries {
+    if sent.order == order and sent.shipped is not none {
+      every _, roll in sent.rolls { result.has(roll.color) }
+    }
+  }
+
+  claim every color in result {
+    any sent in @deliveries {
+      sent.order == order
+        and sent.shipped is not none
+        and any _, roll in sent.rolls { roll.color == color }
+    }
+  }
+
+  @deliveries
+    .filter(delivery => delivery.order == order and delivery.shipped is not none)
+    .flat_map(delivery => delivery.colors())
+}
+
 fn Account.target(self) -> Target {
   previous = if @deliveries.last() is some(latest) { latest.colors() } else { [] }
   Target { sample: @approval.sample, previous, tolerance: @approval.tolerance }

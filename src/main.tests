@@ -1336,8 +1336,8 @@ test "whatever fails, an amendment is saved whole or not at all" with scenarios 
 }
 
 // Order A1, for 101 m, has had 50 m at a* 1, and then a scrap that's just like the sample.
-fn given_two_partial_shipments() {
-  given([approve_navy, "order A1 Acme navy 101"])
+fn given_two_partial_shipments(options: Str = "") {
+  given([approve_navy, "order A1 Acme navy 101 {options}"])
   for roll in ["R1 50 1 0 50", "R2 50 0 0 1"] {
     given(["add-roll {roll}"])
     expect run_command("pick A1").exit_code == 3
@@ -1371,5 +1371,55 @@ test "there's a caution if a pick is far from an earlier part of its order" with
       """
     expect run_command("pick A1") == CommandResult { exit_code: 3, stdout: "{list}\n" }
     expect_output("list A1", list)
+  })
+}
+
+test "that caution starts just beyond the tolerance, and only warns" with scenarios {
+  with_shade(() => {
+    (color, caution) = each(("0 0", ""), ("0 0.01", "{sent_caution("1.01")}\n"))
+    given_two_partial_shipments()
+    given(["add-roll R3 50 {color} 50"])
+    result = run_command("pick A1")
+    expect result.exit_code == 0 and result.stdout.ends_with("needs 50.00 m.\n{caution}")
+    given(["ship A1 R3"])
+  })
+}
+
+test "what another order was sent leads to no caution" with scenarios {
+  with_shade(() => {
+    given_two_partial_shipments()
+    given(["add-roll R3 50 -1 0 50", "order A2 Acme navy 50"])
+    expect run_command("pick A2").stdout.ends_with("The order needs 50.00 m.\n")
+  })
+}
+
+test "both cautions come before the LATER and PICK AGAIN lines" with scenarios {
+  with_shade(() => {
+    given_two_partial_shipments()
+    given(["approve Brook navy 50 0 0 --tolerance 1", "add-roll R9 50 0 0 100"])
+    given(["order B1 Brook navy 10 --over 0", "pick B1"])
+    given(["add-roll R3 50 -1 0 10", "add-roll R4 50 0.5 0 10"])
+    expect run_command("pick A1").exit_code == 3
+    given(["add-roll R5 50 0 0 5"])
+    expect run_command("list A1").stdout.ends_with("""
+      Picked: 2 rolls, 20.00 m. The order needs 50.00 m.
+      CAUTION: these rolls differ from one another by up to 1.50, which is beyond the tolerance.
+      {sent_caution("2.00")}
+      LATER: 90.00 m of roll R9 will be free once order B1 ships.
+      PICK AGAIN: 30.00 m is still to pick, and more matching cloth is free now.
+
+      """)
+  })
+}
+
+test "a piece is compared with the earlier parts too, before its CUT line" with scenarios {
+  with_shade(() => {
+    given_two_partial_shipments("--over 0")
+    given(["add-roll R3 50 -1 0 80"])
+    expect run_command("pick A1").stdout.ends_with("""
+      {sent_caution("2.00")}
+      CUT: take 50.00 m from roll R3 and label it R3/1. The other 30.00 m stays as R3.
+
+      """)
   })
 }

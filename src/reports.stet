@@ -1,6 +1,6 @@
 // The text that the commands print.
 import unicode
-import ./account { Account, Approval, Delivery, Order }
+import ./account { Account, Approval, Delivery, Order, is_far_from }
 import ./color { difference, is_within, largest_difference }
 import ./cutting { Cut }
 import ./mill { Mill }
@@ -120,6 +120,20 @@ fn spread_line(pick: Delivery, approval: Approval) -> Text {
   }
 }
 
+fn already_sent_line(pick: Delivery, account: Account) -> Text {
+  // There's a caution just when a roll is beyond the tolerance from one that its order was sent.
+  claim result.starts_with("CAUTION") == any sent in account.deliveries {
+    sent.order == pick.order
+      and sent.shipped is not none
+      and is_far_from(pick, sent, account.approval.tolerance)
+  }
+
+  largest = largest_difference(pick.colors(), account.colors_sent_for(pick.order)) else return ""
+  if largest <= account.approval.tolerance { return "" }
+  "CAUTION: these rolls differ from those already sent for this order by up to {largest}, "
+    + "which is beyond the tolerance.\n"
+}
+
 pub fn picking_list(account: Account, order: Code) -> Text {
   claim result.starts_with("Picking list")
   claim if account.needs_caution() { result.contains("CAUTION") }
@@ -138,6 +152,7 @@ pub fn picking_list(account: Account, order: Code) -> Text {
   text.add(delivery_table(pick, account.approval, previous))
   text.add("\nPicked: {amount(pick.rolls)}. The order needs {wanted} m.\n")
   text.add(spread_line(pick, account.approval))
+  text.add(already_sent_line(pick, account))
   if pick.cut is some(cut) { text.add(cut_line(cut)) }
   text
 }
