@@ -1036,6 +1036,18 @@ test "a cut that's released leaves no trace in the records" with scenarios {
   })
 }
 
+test "a piece that's cut from an old list doesn't ship as the new one" with scenarios {
+  with_shade(() => {
+    given_a_roll_to_cut()
+    given(["pick A1", "release A1", "amend A1 80", "pick A1"])
+    expect_refusal(
+      "ship A1 R1/1",
+      "{not_a1s_rolls}. Given but not picked: R1/1. Picked but not given: R1/2",
+    )
+    given(["ship A1 R1/2"])
+  })
+}
+
 test "a void list doesn't ask to put back the roll that's to be cut" with scenarios {
   with_shade(() => {
     (a, put_back) = each(("0", ""), ("0.9", " Put back: R2."))
