@@ -37,6 +37,12 @@ pub type Mill {
   claim every pub method except [pick, release, ship, cancel] {
     keeps_other_picks(old self, self, none)
   }
+  // A piece's code may be on a printed list, so it's never forgotten.
+  claim every method {
+    every code: Code {
+      if (old self).has_had_piece(code) { @has_had_piece(code) }
+    }
+  }
   // Only `amend` changes an order's length, and nothing changes its percentage.
   claim every method except [amend] {
     every at, account in old @accounts { keeps_lengths(account, @accounts[at]) }
@@ -73,6 +79,12 @@ spec fn keeps_the_past(before: Mill, after: Mill) -> Bool {
         delivery.shipped is none
           or identical(after.accounts[at].deliveries.get(number), some(delivery))
       }
+  }
+}
+
+spec fn Mill.has_had_piece(self, code: Code) -> Bool {
+  any account in @accounts {
+    any delivery in account.deliveries { delivery.cut?.piece_code == code }
   }
 }
 
@@ -377,11 +389,14 @@ pub fn Mill.pick(edit self, order: Code) {
 
   claim if succeeds and @account_of(order).pick() is some(pick) { pick.order == order }
 
-  // A new cut is of a roll as it was on record, and its piece's code wasn't in use.
+  // A new cut is of a roll as it was on record. Its piece's code wasn't in use, and was never an
+  // earlier piece's.
   claim if succeeds
       and (old self).account_of(order).planned_cut() is none
       and @account_of(order).planned_cut() is some(cut) {
-    (old @rolls).get(cut.code) == cut.roll and not (old @rolls).has(cut.piece_code)
+    (old @rolls).get(cut.code) == cut.roll
+      and not (old @rolls).has(cut.piece_code)
+      and not (old self).has_had_piece(cut.piece_code)
   }
 
   claim keeps_other_picks(old self, self, order)

@@ -38,6 +38,7 @@ data Model {
   rolls: List<ModelRoll> = [],
   orders: List<ModelOrder> = [],
   shipments: List<Shipment> = [],
+  piece_codes: List<Code> = [],  // of every piece that was ever planned
   next_code: Int = 0,
 }
 
@@ -129,12 +130,9 @@ fn Model.plan_cut(edit self, order: ModelOrder) {
 
   longest = chosen.map(at => @rolls[at].length).max()
   whole = chosen.filter(at => @rolls[at].length == longest).sorted_by(at => @rolls[at].code)[0]
+  taken = @rolls.filter(roll => roll.place != :removed).map(roll => roll.code) + @piece_codes
   var number = 1
-  while @rolls.any(
-    roll => roll.place != :removed and roll.code == Code("{@rolls[whole].code}/{number}")
-  ) {
-    number += 1
-  }
+  while taken.has(Code("{@rolls[whole].code}/{number}")) { number += 1 }
 
   piece = ModelRoll {
     ..@rolls[whole],
@@ -142,10 +140,10 @@ fn Model.plan_cut(edit self, order: ModelOrder) {
     length: order.outstanding - @length_of(chosen.filter(at => at != whole)),
   }
 
-  at = @rolls.find_where(roll => roll.code == piece.code) else @rolls.size
-  if at == @rolls.size { @rolls.push(piece) } else { @rolls[at] = piece }
   @rolls[whole].place = :to_cut(order.code)
-  @rolls[whole].piece = at
+  @rolls[whole].piece = @rolls.size
+  @rolls.push(piece)
+  @piece_codes.push(piece.code)
 }
 
 fn Model.free_rolls_of(edit self, code: Int) {
