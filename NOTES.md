@@ -28,6 +28,7 @@
 15. A refused `amend` changes nothing.
 16. A picking list, however long, says CAUTION just when one of its rolls is beyond the tolerance from
     another on it, or from one already shipped for that order.
+17. A new piece never gets an earlier piece's code.
 
 ## Other rules
 - The difference between two colors is the straight distance between them in CIELAB (ΔE\*ab, 1976).
@@ -45,11 +46,12 @@
 - If the chosen rolls would take an order beyond its limit, the longest is cut, or of equals the first
   in sorted order, so that the order gets exactly what it still needs. Reaching the limit needs no
   cut, and a short pick is never cut. No piece or rest is too short to be made.
-- The piece's code is its roll's, a slash, and the lowest number from 1 that `add-roll` would accept.
+- The piece's code is its roll's, a slash, and the lowest number from 1 that `add-roll` would accept
+  and that no earlier piece had, for any order or length, even if the roll was removed and entered again.
   The rest keeps the roll's code. The piece stands in its roll's place in every report and for `ship`.
 - Until it ships, a cut is only planned. The whole roll is held, and `add-roll` and `remove-roll` refuse
-  both codes. `release` and `cancel` free the roll whole, and the piece's code is unused again. Once it
-  has shipped, the rest is an ordinary free roll.
+  both codes. `release` and `cancel` free the roll whole. `add-roll` then accepts the piece's code, since
+  it may really have been cut. Once it has shipped, the rest is an ordinary free roll.
 - An amended order keeps its code, its place among the orders and its picked rolls, even if fewer would
   do. If they no longer cover it, it's short like any other. Its limit, `Usual order` and the warnings
   follow the new length, and it's still one order, so it makes nobody a regular.

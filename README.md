@@ -64,6 +64,10 @@ Roll R4 is back in stock with 450.00 m.
 Until the piece ships, the whole roll is held. But `stock` already counts the rest, and a short order
 that it would match gets a LATER line.
 
+A new piece never gets an earlier piece's code, even after `release` or `cancel`. So a piece that was cut
+from an old list is refused, but only if you name the rolls to `ship`. A cut that's planned in an older
+file counts, but `shade` can't know of cuts that were released before it began to keep their codes.
+
 ## Changing an order
 `amend` gives an open order a new length, which counts what has shipped. Its limit follows.
 
@@ -114,8 +118,8 @@ trouble with a file, and 3 if `pick` came up short. NOTES.md has the finer rules
    and the rest add up to the roll, and have its color and fabric.
 
 **Checked on every load:** a file that has been edited to break one of those five is rejected. Other
-edits can go unnoticed, such as raising a tolerance, deleting a shipment and freeing its rolls, or
-changing a free roll, even the rest of a cut that has shipped.
+edits can go unnoticed, such as raising a tolerance, deleting a shipment and freeing its rolls,
+deleting a released piece's code, or changing a free roll, even the rest of a cut that has shipped.
 
 **Proved,** for each change to the records:
 - The missing length is exact. After `pick`, it's what is still to ship, less all the matching rolls
@@ -137,11 +141,12 @@ changing a free roll, even the rest of a cut that has shipped.
   that order's length and nothing else. A refused one changes nothing.
 - A roll is cut only if all of it would take the order beyond its limit.
 - Only entering or removing a roll changes the total length of cloth on record. `release` and `cancel`
-  free a roll that was to be cut, whole, and its piece's code is unused again. `ship` frees the rest.
+  free a roll that was to be cut, whole, and no roll has its piece's code. `ship` frees the rest.
+- A new piece's code wasn't already on record, and no earlier piece had it. That it has the lowest number,
+  and doesn't just look like an earlier code, is only tested.
 
 **Also proved:**
 - A limit is the length plus the percentage, rounded down to 0.01 m.
-- A piece's code wasn't already on record. That it has the lowest number is only tested.
 - However long the list, `pick` and `list` say CAUTION if one of its rolls is beyond the tolerance from
   another on it, or from one already shipped for that order. That they don't say it otherwise is proved
   for each of the two lines, below, and only tested for the whole list.

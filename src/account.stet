@@ -339,14 +339,14 @@ pub fn Account.amend(edit self, order: Code, length: Length) {
 }
 
 // Chooses rolls for the order from those that are free, and returns them. If none match, there's no
-// pick. If they'd go beyond its limit one is cut, and its piece gets a code that isn't `on_record`.
-pub fn Account.add_pick(edit self, order: Code, free: Rolls, on_record: Rolls) -> Rolls {
+// pick. If they'd go beyond its limit one is cut, and its piece gets a code that isn't `taken`.
+pub fn Account.add_pick(edit self, order: Code, free: Rolls, taken: Set<Code>) -> Rolls {
   require @orders.has(order), @pick() is none
   proved require @still_to_ship(order) > 0
-  proved require every code, _ in free { on_record.has(code) }
+  proved require every code, _ in free { taken.has(code) }
   claim every code, roll in result { free.get(code) == roll or @planned_cut()?.piece_code == code }
   claim if @planned_cut() is some(cut) {
-    free.get(cut.code) == cut.roll and not on_record.has(cut.piece_code)
+    free.get(cut.code) == cut.roll and not taken.has(cut.piece_code)
   }
 
   // A roll is cut only if all of it would take the order beyond its limit.
@@ -382,15 +382,15 @@ pub fn Account.add_pick(edit self, order: Code, free: Rolls, on_record: Rolls) -
   if chosen.is_empty() { return chosen }
 
   prove every code, roll in chosen { free.get(code) == roll }
-  cut = @cut_to_limit(order, edit chosen, on_record)
+  cut = @cut_to_limit(order, edit chosen, taken)
   @push_pick(Delivery { order, rolls: chosen, cut, shipped: none })
   chosen
 }
 
-fn Account.cut_to_limit(self, order: Code, edit chosen: Rolls, on_record: Rolls) -> Cut? {
+fn Account.cut_to_limit(self, order: Code, edit chosen: Rolls, taken: Set<Code>) -> Cut? {
   require @orders.has(order), @pick() is none
   proved require @still_to_ship(order) > 0
-  proved require every code, roll in chosen { on_record.has(code) and @accepts(roll) }
+  proved require every code, roll in chosen { taken.has(code) and @accepts(roll) }
   spec given = given_to(order, @deliveries)
 
   // There's a cut just when the whole rolls would go beyond the limit.
@@ -399,7 +399,7 @@ fn Account.cut_to_limit(self, order: Code, edit chosen: Rolls, on_record: Rolls)
       and given + total_length(old chosen).units > limit.units)
   claim if result is some(cut) {
     cuts_one(old chosen, cut, chosen)
-      and not on_record.has(cut.piece_code)
+      and not taken.has(cut.piece_code)
       and given + total_length(chosen).units == @orders[order].length.units
       and total_length(chosen) + cut.rest().length == total_length(old chosen)
       and total_length(chosen) == @outstanding(order)
@@ -412,7 +412,7 @@ fn Account.cut_to_limit(self, order: Code, edit chosen: Rolls, on_record: Rolls)
   limit = try @orders[order].limit()
   length = total_length(chosen)
   if @shipped_length(order) + length <= limit { return none }
-  cutting.cut_longest(edit chosen, length - @outstanding(order), on_record)
+  cutting.cut_longest(edit chosen, length - @outstanding(order), taken)
 }
 
 fn Account.push_pick(edit self, pick: Delivery) {

@@ -29,9 +29,9 @@ pub spec fn cuts_one(before: Rolls, cut: Cut, after: Rolls) -> Bool {
 
 // Shortens the chosen rolls by `surplus`, by putting a piece of the longest in its place. A pick
 // has no roll to spare, so each is longer than its surplus.
-pub fn cut_longest(edit chosen: Rolls, surplus: Meters, on_record: Rolls) -> Cut {
-  proved require every code, _ in chosen { on_record.has(code) }
-  claim cuts_one(old chosen, result, chosen) and not on_record.has(result.piece_code)
+pub fn cut_longest(edit chosen: Rolls, surplus: Meters, taken: Set<Code>) -> Cut {
+  proved require every code, _ in chosen { taken.has(code) }
+  claim cuts_one(old chosen, result, chosen) and not taken.has(result.piece_code)
   claim every code, roll in old chosen {
     roll.length < result.roll.length or roll.length == result.roll.length and result.code <= code
   }
@@ -41,24 +41,20 @@ pub fn cut_longest(edit chosen: Rolls, surplus: Meters, on_record: Rolls) -> Cut
 
   code = chosen.keys().min_by(each => (-chosen[each].length, each)) else panic("a pick has rolls")
   roll = chosen.swap_remove(code) else panic("it's one of them")
-  cut = Cut {
-    code,
-    roll,
-    piece_code: piece_code(code, on_record),
-    piece_length: roll.length - surplus,
-  }
+  cut = Cut { code, roll, piece_code: piece_code(code, taken), piece_length: roll.length - surplus }
 
   chosen[cut.piece_code] = cut.piece()
   cut
 }
 
-// Skips a code that only looks like one on record, since `add-roll` would refuse that too.
-fn piece_code(roll: Code, on_record: Rolls) -> Code {
-  claim not on_record.has(result)
+// Skips a code that only looks like one that's taken, since `add-roll` and `ship` treat them as
+// one.
+fn piece_code(roll: Code, taken: Set<Code>) -> Code {
+  claim not taken.has(result)
 
-  taken = Set.of(on_record.keys().map(code => likeness(Text(code))))
+  alike = Set.of(taken.map(code => likeness(Text(code))))
   var number = 1
-  while taken.has(likeness("{roll}/{number}")) { number += 1 }
+  while alike.has(likeness("{roll}/{number}")) { number += 1 }
   Code("{roll}/{number}")
 }
 

@@ -10,12 +10,12 @@ fn rolls_of(lengths: [(Str, Length)]) -> Rolls {
 
 test "the longest roll is cut, or of equals the first in sorted order" {
   var chosen = rolls_of([("R9", 12), ("R1", 11.99), ("R10", 12), ("R2", 12)])
-  cut = cut_longest(edit chosen, 2.5, on_record: copy chosen)
+  cut = cut_longest(edit chosen, 2.5, taken: Set.of(chosen.keys()))
   expect chosen == rolls_of([("R9", 12), ("R1", 11.99), ("R10/1", 9.5), ("R2", 12)])
   expect cut.code == Code("R10") and cut.rest() == roll_of(2.5)
 }
 
-test "a piece gets the lowest number that isn't on record, in any spelling" {
+test "a piece gets the lowest number that isn't taken, in any spelling" {
   (other, expected) = each(
     ("I1/2", "I1/1"),
     ("I1/01", "I1/1"),
@@ -24,10 +24,10 @@ test "a piece gets the lowest number that isn't on record, in any spelling" {
     ("İ1/1", "I1/2"),
     ("I1/\u{200b}1", "I1/2"),
   )
-  expect piece_code("I1", rolls_of([("I1", 5), ("I1/3", 5), (other, 5)])) == Code(expected)
+  expect piece_code("I1", Set.of([Code("I1"), Code("I1/3"), Code(other)])) == Code(expected)
 }
 
 test "a piece's code reads back the same once it's saved" (typed: Text) {
-  code = piece_code(Code.read(typed) else return, Map())
+  code = piece_code(Code.read(typed) else return, Set())
   expect Code.read("{code}") == code
 }

@@ -1025,14 +1025,15 @@ test "a roll that's to be cut is held whole, and is freed whole" with scenarios 
   })
 }
 
-test "a cut that's released leaves no trace in the records" with scenarios {
+test "a cut that's released leaves no trace in the records but its piece's code" with scenarios {
   with_shade(() => {
     given_a_roll_to_cut()
     write_file("plain.json", read_file("shade.json") else panic("it was saved"))
     more_rolls = ["add-roll R2 50 0 0 5", "add-roll R3 50 0 0 5"]
     given(["pick A1"] + more_rolls + ["release A1"])
     for command in more_rolls { given(["--data plain.json {command}"]) }
-    expect read_file("shade.json") == read_file("plain.json")
+    plain = read_file("plain.json") else panic("it was saved")
+    expect read_file("shade.json") == plain.trim_suffix("}") + `,"released_pieces":["R1/1"]}`
   })
 }
 
@@ -1045,6 +1046,73 @@ test "a piece that's cut from an old list doesn't ship as the new one" with scen
       "{not_a1s_rolls}. Given but not picked: R1/1. Picked but not given: R1/2",
     )
     given(["ship A1 R1/2"])
+  })
+}
+
+fn expect_piece(order: Str, code: Str) {
+  expect run_command("pick {order}").stdout.contains(" and label it {code}. ")
+}
+
+test "a piece's code isn't given again, whatever becomes of its order or its roll" with scenarios {
+  with_shade(() => {
+    given_rivals_for_a_roll()
+    given([each("release A1", "cancel A1")])
+    given(
+      each<List<Text>>(
+        [],
+        ["remove-roll R1", "add-roll R1 50 0 0 300"],
+        ["add-roll R1/1 50 0 0 5", "remove-roll R1/1"],
+      )
+    )
+    for code in ["R1/2", "R1/3"] {
+      expect_piece("B1", code)
+      given(["release B1"])
+    }
+  })
+}
+
+test "nor is it given again if its roll is entered again in another spelling" with scenarios {
+  with_shade(() => {
+    given([approve_navy, "add-roll İ1 50 0 0 500", "order A1 Acme navy 50 --over 5", "pick A1"])
+    given(["release A1", "remove-roll İ1", "add-roll I1 50 0 0 500"])
+    expect_piece("A1", "I1/2")
+    expect run_command("ship A1 İ1/1").exit_code == 1
+  })
+}
+
+// This was saved before released pieces were kept. R1/1 is to be cut for order A1.
+const planned_cut_layout = `{"rolls":{"R1":{"color":{"l":50,"a":0.2,"b":0},"length":450},`
+  + `"R1/1":{"color":{"l":50,"a":0.2,"b":0},"length":50}},`
+  + `"holders":{"R1/1":{"account":0,"delivery":0},"R1":{"account":0,"delivery":0}},`
+  + `"accounts":[{"approval":{"customer":"Acme","shade":"navy",`
+  + `"sample":{"l":50,"a":0,"b":0},"tolerance":1},`
+  + `"orders":{"A1":{"length":50,"over":5,"is_canceled":false}},`
+  + `"deliveries":[{"order":"A1","rolls":{"R1/1":{"color":{"l":50,"a":0.2,"b":0},"length":50}},`
+  + `"cut":{"code":"R1","roll":{"color":{"l":50,"a":0.2,"b":0},"length":500},`
+  + `"piece_code":"R1/1","piece_length":50}}]}]}`
+
+test "a cut that's planned in an older file counts as an earlier piece" with scenarios {
+  with_shade(() => {
+    write_file("shade.json", planned_cut_layout)
+    expect_output("release A1", "Released the rolls of order A1.")
+    expect_output(
+      "pick A1",
+      """
+        Picking list for order A1
+        Acme approved navy: L* 50.00, a* 0.00, b* 0.00, within 1.00.
+        This is the first delivery.
+
+        Roll     L*    a*    b*  Meters  From sample  From previous
+        R1/2  50.00  0.20  0.00   50.00         0.20              -
+
+        Picked: 1 roll, 50.00 m. The order needs 50.00 m.
+        CUT: take 50.00 m from roll R1 and label it R1/2. The other 450.00 m stays as R1.
+        """,
+    )
+    expect_refusal(
+      "ship A1 R1/1",
+      "{not_a1s_rolls}. Given but not picked: R1/1. Picked but not given: R1/2",
+    )
   })
 }
 

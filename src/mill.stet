@@ -21,6 +21,7 @@ pub type Mill {
   pub readonly rolls: Rolls,                // free, promised and shipped
   pub readonly holders: Map<Code, Holder>,  // a roll that isn't here is free
   pub readonly accounts: List<Account>,
+  released_pieces: Set<Code>,  // the codes of pieces whose cuts were called off
 }
   // Every roll in a delivery is one that was entered, and that delivery is its only holder.
   claim every at, account in @accounts { holds_its_rolls(account, at, @rolls, @holders) }
@@ -83,7 +84,7 @@ spec fn keeps_the_past(before: Mill, after: Mill) -> Bool {
 }
 
 spec fn Mill.has_had_piece(self, code: Code) -> Bool {
-  any account in @accounts {
+  @released_pieces.has(code) or any account in @accounts {
     any delivery in account.deliveries { delivery.cut?.piece_code == code }
   }
 }
@@ -145,7 +146,13 @@ pub Mill is Json { is_saved = true }
 
 // A mill as its file has it. The reader tests these claims as they're written, and `from_stand_in`
 // tests Mill's others in one pass, since comparing every two accounts would slow each command.
-pub type SavedMill { rolls: Rolls, holders: Map<Code, Holder>, accounts: List<Account> }
+pub type SavedMill {
+  rolls: Rolls,
+  holders: Map<Code, Holder>,
+  accounts: List<Account>,
+  // left out until there is one, so that earlier releases read the file
+  released_pieces: Set<Code>?,
+}
   claim every at, account in @accounts { holds_its_rolls(account, at, @rolls, @holders) }
   claim every at, account in @accounts { holds_its_rest(account, at, @rolls, @holders) }
   claim every code, holder in @holders { has_roll(@accounts, holder, code) }
@@ -156,19 +163,24 @@ pub Mill is StandIn {
   rejection = "has a customer's shade, or an order, in two accounts"
 
   fn stand_in(self) -> SavedMill {
-    SavedMill { rolls: @rolls, holders: @holders, accounts: @accounts }
+    released_pieces = if @released_pieces.is_empty() { none } else { some(@released_pieces) }
+    SavedMill { rolls: @rolls, holders: @holders, accounts: @accounts, released_pieces }
   }
 
   fn from_stand_in(take saved: SavedMill) -> Mill? {
     if repeats_a_shade(saved.accounts) or repeats_an_order(saved.accounts) { return none }
-    SavedMill { rolls, holders, accounts } = take saved
-    Mill { rolls, holders, accounts }
+    SavedMill { rolls, holders, accounts, released_pieces } = take saved
+    Mill { rolls, holders, accounts, released_pieces: released_pieces else Set() }
   }
 }
 
 // These tests never turn away a mill that a command has left, and they change nothing in it.
 pub proof fn a_saved_mill_passes_the_tests(mill: Mill) {
   claim Mill.from_stand_in(mill.stand_in()) is some(loaded) and identical(loaded, mill)
+
+  maps_go_by_entries()
+  prove identical(mill.stand_in().accounts, mill.accounts)
+  prove identical(mill.stand_in().released_pieces else Set(), mill.released_pieces)
 }
 
 fn repeats_a_shade(accounts: [Account]) -> Bool {
@@ -195,7 +207,9 @@ fn repeats_an_order(accounts: [Account]) -> Bool {
   false
 }
 
-pub fn Mill.new() -> Mill { Mill { rolls: Map(), holders: Map(), accounts: [] } }
+pub fn Mill.new() -> Mill {
+  Mill { rolls: Map(), holders: Map(), accounts: [], released_pieces: Set() }
+}
 
 pub fn Mill.free_rolls(self) -> Rolls { @rolls.filter((code, _) => not @holders.has(code)) }
 
@@ -430,8 +444,12 @@ fn Mill.add_pick(edit self, at: Size, order: Code) {
   claim @accounts[at].uncovered(order) == (old self).shortage((old @accounts)[at], order)
   claim length_of(@rolls.entry_list()) == length_of((old @rolls).entry_list())
   claim if @accounts[at].planned_cut() is some(cut) {
-    (old @rolls).get(cut.code) == cut.roll and not (old @rolls).has(cut.piece_code)
+    (old @rolls).get(cut.code) == cut.roll
+      and not (old @rolls).has(cut.piece_code)
+      and not (old self).has_had_piece(cut.piece_code)
   }
+
+  claim keeps_other_picks(old self, self, none)
 
   free = @free_rolls()
   proof with_no_pick_the_cloth_is_free(self, @accounts[at])
@@ -441,7 +459,14 @@ fn Mill.add_pick(edit self, at: Size, order: Code) {
   )
   holder = Holder { account: at, delivery: @accounts[at].deliveries.size }
   prove every code, _ in @holders { @rolls.has(code) }
-  chosen = @accounts[at].add_pick(order, free, @rolls)
+
+  // A piece that's planned or has shipped is among the rolls.
+  prove every code: Code {
+    if @has_had_piece(code) { @rolls.has(code) or @released_pieces.has(code) }
+  }
+
+  taken = Set.of(@rolls.keys()).union(@released_pieces)
+  chosen = @accounts[at].add_pick(order, free, taken)
   prove every code, _ in chosen { not @holders.has(code) }
   prove if @accounts[at].planned_cut() is some(cut) {
     not @holders.has(cut.code)
@@ -493,7 +518,7 @@ spec fn drops_pick(before: Mill, after: Mill, at: Size) -> Bool {
     }
 }
 
-// The roll is free and whole, and the piece's code is unused.
+// The roll is free and whole, and no roll has the piece's code.
 spec fn Mill.has_whole_again(self, cut: Cut) -> Bool {
   @rolls.get(cut.code) == cut.roll and not @holders.has(cut.code) and not @rolls.has(cut.piece_code)
 }
@@ -516,12 +541,17 @@ fn Mill.drop_pick(edit self, at: Size) {
 
   claim length_of(@rolls.entry_list()) == length_of((old @rolls).entry_list())
 
+  claim keeps_other_picks(old self, self, (old @accounts)[at].pick()?.order)
+
   spec last = Holder { account: at, delivery: @accounts[at].deliveries.size - 1 }
   prove if @accounts[at].planned_cut() is some(cut) {
     @holders.get(cut.code) == last and @holders.get(cut.piece_code) == last
   }
 
-  if @accounts[at].planned_cut() is some(cut) { cut.undo(edit @rolls) }
+  if @accounts[at].planned_cut() is some(cut) {
+    cut.undo(edit @rolls)
+    @released_pieces.add(cut.piece_code)
+  }
 
   @accounts[at].drop_pick()
   dropped = Holder { account: at, delivery: @accounts[at].deliveries.size }
