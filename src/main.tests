@@ -1503,3 +1503,15 @@ test "a piece is compared with the earlier parts too, before its CUT line" with 
       """)
   })
 }
+
+test "1.500 isn't taken for a meter and a half" with scenarios {
+  with_shade(() => {
+    given([approve_navy])
+    expect run_command("order A1 Acme navy {each("1.500", "1.501", "1500e-3")}") == CommandResult {
+      exit_code: 2,
+      stderr: "shade: METERS has to be a number with at most 2 decimal places (see --help)\n",
+    }
+
+    expect_output("orders", "There are no open orders.")
+  })
+}
