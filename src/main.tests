@@ -1515,3 +1515,49 @@ test "1.500 isn't taken for a meter and a half" with scenarios {
     expect_output("orders", "There are no open orders.")
   })
 }
+
+// Each # is a number. Every number that a command takes is here.
+const uses_of_a_number: List<Text> = [
+  "add-roll R2 # 0 0 5",
+  "add-roll R2 50 # 0 5",
+  "add-roll R2 50 0 # 5",
+  "add-roll R2 50 0 0 #",
+  "approve Acme red # 0 0 --tolerance 1",
+  "approve Acme red 50 # 0 --tolerance 1",
+  "approve Acme red 50 0 # --tolerance 1",
+  "approve Acme red 50 0 0 --tolerance #",
+  "order A2 Acme navy #",
+  "order A2 Acme navy 5 --over #",
+  "amend A1 #",
+]
+
+type Places = Int where 0 <= it <= 5
+
+test "a number is read as it's written, or rejected for an exponent or a third decimal place" (
+  seed: u32,
+  places: Places,
+) with scenarios {
+  with_shade(() => {
+    var rng = random.new(seed)
+    given([approve_navy, "order A1 Acme navy 5"])
+    before = read_file("shade.json") else panic("it was saved")
+    for command in uses_of_a_number {
+      whole = 1 + rng.below(9)
+      digits = List.filled_by(places, _ => "{rng.below(2) * rng.below(10)}").join("")
+      point = if places > 0 or rng.below(2) == 0 { "." } else { "" }
+      exponent = ["", "", "", "", "e0", "E1", "e+1", "e-1"][rng.below(8)]
+      typed = "{["", "+", "0"][rng.below(3)]}{whole}{point}{digits}{exponent}"
+
+      for file in ["shade.json", "plain.json"] { write_file(file, before) }
+      result = run_command(command.replace("#", typed))
+      if places <= 2 and exponent == "" {
+        given(["--data plain.json {command.replace("#", "{whole}.{digits.pad_end(2, '0')}")}"])
+        expect result.exit_code == 0
+      } else {
+        expect result.exit_code == 2
+      }
+
+      expect read_file("shade.json") == read_file("plain.json")
+    }
+  })
+}
