@@ -99,4 +99,5 @@
   forgotten, so its code can, and it doesn't count toward being a regular.
 - A shipment can't be undone, and there are no returns. A new sample needs a new shade name.
 - L\* is from 0 to 100, a\* and b\* from -200 to 200, a tolerance and `--over` from 0 to 100, and a
-  length from 0.01 to 1,000,000 m. A third decimal place is rejected, not rounded.
+  length from 0.01 to 1,000,000 m. A typed number with a third decimal place, even 0, or with an
+  exponent is rejected.

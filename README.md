@@ -7,7 +7,8 @@ regular customer's matching stock is running out.
 Build it with `stet build`, and copy tmp/main to your PATH as `shade`.
 
 ## An example
-Colors are CIELAB L\*, a\* and b\*, and lengths are meters. Both take up to two decimal places.
+Colors are CIELAB L\*, a\* and b\*, and lengths are meters. Both take up to two decimal places, and no
+exponent. So 1.500 is rejected.
 
 ```console
 $ shade approve Acme navy 24.5 3.1 -18.2 --tolerance 1

@@ -4,16 +4,16 @@ import io
 import system
 import time
 import zone
-import ./account { Account, Approval, Overrun, a_cut_pick_is_covered }
-import ./color { Axis, Color, Lightness, Tolerance }
+import ./account { Account, Approval, a_cut_pick_is_covered }
 import ./mill { Mill }
 import ./names { Code, Name }
 import ./refusal { Refusal }
 import ./reports
-import ./rolls { Length, Roll }
+import ./rolls { Roll }
 import ./spelling
 import ./stock
 import ./storage
+import ./typed_input { TypedAxis, TypedLength, TypedLightness, TypedOverrun, TypedTolerance }
 
 // Only `storage.change` writes a file, so no command can save out of turn or a part at a time.
 claim never uses files except [files.read, storage.change]
@@ -27,15 +27,29 @@ data Options {
 
 type Command =
   // enter a new roll
-  | add_roll(roll: Code, l: Lightness, a: Axis, b: Axis, meters: Length, RollOptions)
+  | add_roll(
+    roll: Code,
+    l: TypedLightness,
+    a: TypedAxis,
+    b: TypedAxis,
+    meters: TypedLength,
+    RollOptions,
+  )
   // take a free roll out of stock
   | remove_roll(roll: Code)
   // enter the sample that a customer approved
-  | approve(customer: Name, shade: Name, l: Lightness, a: Axis, b: Axis, ApproveOptions)
+  | approve(
+    customer: Name,
+    shade: Name,
+    l: TypedLightness,
+    a: TypedAxis,
+    b: TypedAxis,
+    ApproveOptions,
+  )
   // enter an order for an approved shade
-  | order(order: Code, customer: Name, shade: Name, meters: Length, OrderOptions)
+  | order(order: Code, customer: Name, shade: Name, meters: TypedLength, OrderOptions)
   // change an open order's length, counting what has shipped
-  | amend(order: Code, meters: Length)
+  | amend(order: Code, meters: TypedLength)
   // promise matching rolls to an order, and print its picking list
   | pick(order: Code)
   // print an order's picking list again
@@ -60,13 +74,13 @@ data RollOptions {
 }
 
 data ApproveOptions {
-  tolerance: Tolerance,  // the largest color difference (ΔE*ab) that the customer accepts
-  fabric: Code?,         // the kind of cloth, as entered with the rolls
-  correct: Bool,         // replace a mistyped sample that hasn't been ordered yet
+  tolerance: TypedTolerance,  // the largest color difference (ΔE*ab) that the customer accepts
+  fabric: Code?,              // the kind of cloth, as entered with the rolls
+  correct: Bool,              // replace a mistyped sample that hasn't been ordered yet
 }
 
 data OrderOptions {
-  over: Overrun?,  // cut a roll if the order would run over by more than this
+  over: TypedOverrun?,  // cut a roll if the order would run over by more than this
 }
 
 data ShipOptions {
@@ -198,7 +212,7 @@ fn run(file: Path, command: Command) -> Outcome {
     :add_roll(typed, l, a, b, length, options) => change(file, (edit mill) => {
       code = spelling.roll(mill, typed)
       fabric = spelling.fabric(mill, options.fabric)
-      mill.add_roll(code, Roll { fabric, color: Color { l, a, b }, length })
+      mill.add_roll(code, Roll { fabric, color: typed_input.color(l, a, b), length: length.value })
       Outcome { output: "Added roll {code}, {length} m.\n" }
     })
     :remove_roll(typed) => change(file, (edit mill) => {
@@ -210,20 +224,21 @@ fn run(file: Path, command: Command) -> Outcome {
       ApproveOptions { tolerance, correct, .. } = options
       (customer, shade) = spelling.account(mill, typed_customer, typed_shade)
       fabric = spelling.fabric(mill, options.fabric)
-      approval = Approval { customer, shade, fabric, sample: Color { l, a, b }, tolerance }
+      sample = typed_input.color(l, a, b)
+      approval = Approval { customer, shade, fabric, sample, tolerance: tolerance.value }
       if correct { mill.correct_approval(approval) } else { mill.approve(approval) }
       Outcome { output: reports.approval_line(approval) }
     })
     :order(typed, typed_customer, typed_shade, length, options) => change(file, (edit mill) => {
       order = spelling.order(mill, typed)
       (customer, shade) = spelling.account(mill, typed_customer, typed_shade)
-      mill.add_order(order, customer, shade, length, options.over)
+      mill.add_order(order, customer, shade, length.value, options.over?.value)
       Outcome { output: reports.order_receipt(mill.account_of(order), order) }
     })
     :amend(typed, length) => change(file, (edit mill) => {
       order = spelling.order(mill, typed)
       old_length = mill.account_of(order).orders[order].length
-      mill.amend(order, length)
+      mill.amend(order, length.value)
       Outcome { output: reports.amendment_receipt(mill.account_of(order), order, old_length) }
     })
     :pick(typed) => change(file, (edit mill) => {

@@ -905,7 +905,7 @@ test "an order's limit is its length and a percentage more, rounded down" with s
       ("50 --over 5", "50.00", "52.50"),
       ("33.33 --over 7.5", "33.33", "35.82"),
       ("50 --over 0", "50.00", "50.00"),
-      ("50 --over 1e1", "50.00", "55.00"),  // read as every other number is
+      ("50 --over 10", "50.00", "55.00"),
       ("0.01 --over 99.99", "0.01", "0.01"),
       ("1000000 --over 100", "1000000.00", "2000000.00"),
     )
@@ -918,7 +918,7 @@ test "an order's limit is its length and a percentage more, rounded down" with s
 test "a percentage that can't be right is rejected" with scenarios {
   with_shade(() => {
     given([approve_navy])
-    percent = each("-0.01", "100.01", "5.001", "5%", "1e-3", "x", "''", "")
+    percent = each("-0.01", "100.01", "5.001", "5%", "1e-3", "1e1", "x", "''", "")
     expect run_command("order A1 Acme navy 50 --over {percent}").exit_code == 2
     expect_output("orders", "There are no open orders.")
   })
@@ -1388,12 +1388,12 @@ test "a new length is read as an order's is" with scenarios {
   with_shade(() => {
     given_a_pick_to_amend()
     before = read_file("shade.json")
-    for meters in ["0", "-5", "1000000.01", "5.001", "x", "''", "", "80 --over 5"] {
+    for meters in ["0", "-5", "1000000.01", "5.001", "1e6", "x", "''", "", "80 --over 5"] {
       expect run_command("amend A1 {meters}").exit_code == 2
       expect read_file("shade.json") == before
     }
 
-    expect_output("amend A1 1e6", "Changed order A1 from 50.00 m to 1000000.00 m.")
+    expect_output("amend A1 1000000", "Changed order A1 from 50.00 m to 1000000.00 m.")
     expect run_command("--help").stdout.contains("amend ORDER METERS")
   })
 }
