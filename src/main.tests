@@ -134,6 +134,18 @@ test "a correction replaces all of the sample" with scenarios {
   })
 }
 
+test "a correction that names no fabric keeps the one that was approved" with scenarios {
+  with_shade(() => {
+    given(["{approve_navy} --fabric silk"])
+    expect_output(
+      "approve Acme navy 50 0.1 0 --tolerance 1 --correct",
+      "Acme approved navy in SILK: L* 50.00, a* 0.10, b* 0.00, within 1.00.",
+    )
+    given(["add-roll R1 50 0.1 0 50", "add-roll R2 50 0.5 0 50 --fabric silk"])
+    given(["order A1 Acme navy 50", "pick A1", "ship A1 R2"])
+  })
+}
+
 test "a customer has an account for each shade, and an order's code is used once" with scenarios {
   with_shade(() => {
     given([
