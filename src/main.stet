@@ -5,7 +5,8 @@ import system
 import time
 import zone
 import ./account { Account, Approval, a_cut_pick_is_covered }
-import ./mill { Mill }
+import ./color { Color }
+import ./mill { Mill, keeps_fabrics }
 import ./names { Code, Name }
 import ./refusal { Refusal }
 import ./reports
@@ -123,6 +124,22 @@ fn change<E>(file: Path, apply: readonly fn(edit Mill) -> Outcome fails E) -> Ou
   Outcome { ..saved.answer, created_file: saved.created_file }
 }
 
+fn approve(
+  edit mill: Mill,
+  customer: Name,
+  shade: Name,
+  sample: Color,
+  options: ApproveOptions,
+) -> Outcome {
+  // A sample's fabric changes only if that's asked for.
+  claim if options.fabric is none { keeps_fabrics(old mill, mill) }
+
+  fabric = spelling.fabric(mill, options.fabric)
+  approval = Approval { customer, shade, fabric, sample, tolerance: options.tolerance.value }
+  if options.correct { mill.correct_approval(approval) } else { mill.approve(approval) }
+  Outcome { output: reports.approval_line(approval) }
+}
+
 spec fn outdates_a_list(before: Account, after: Account) -> Bool {
   before.pick() is some(listed) and any code: Code {
     listed.rolls.has(code) != (after.pick() is some(now) and now.rolls.has(code))
@@ -205,8 +222,11 @@ fn reprint(mill: Mill, order: Code) -> Text {
 }
 
 fn run(file: Path, command: Command) -> Outcome {
-  // No other command can change an order's length.
+  // Only `amend` can change an order's length.
   claim if command is not :amend(_, _) { Mill.amend never called }
+
+  // Only `approve` can correct a sample.
+  claim if command is not :approve(_, _, _, _, _, _) { Mill.correct_approval never called }
 
   match command {
     :add_roll(typed, l, a, b, length, options) => change(file, (edit mill) => {
@@ -221,13 +241,8 @@ fn run(file: Path, command: Command) -> Outcome {
       Outcome { output: "Removed roll {code}.\n" }
     })
     :approve(typed_customer, typed_shade, l, a, b, options) => change(file, (edit mill) => {
-      ApproveOptions { tolerance, correct, .. } = options
       (customer, shade) = spelling.account(mill, typed_customer, typed_shade)
-      fabric = spelling.fabric(mill, options.fabric)
-      sample = typed_input.color(l, a, b)
-      approval = Approval { customer, shade, fabric, sample, tolerance: tolerance.value }
-      if correct { mill.correct_approval(approval) } else { mill.approve(approval) }
-      Outcome { output: reports.approval_line(approval) }
+      approve(edit mill, customer, shade, typed_input.color(l, a, b), options)
     })
     :order(typed, typed_customer, typed_shade, length, options) => change(file, (edit mill) => {
       order = spelling.order(mill, typed)

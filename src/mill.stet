@@ -38,6 +38,8 @@ pub type Mill {
   claim every pub method except [pick, release, ship, cancel] {
     keeps_other_picks(old self, self, none)
   }
+  // Only a correction can change a sample's fabric.
+  claim every method except [correct_approval] { keeps_fabrics(old self, self) }
   // A piece's code may be on a printed list, so it's never forgotten.
   claim every method {
     every code: Code {
@@ -80,6 +82,12 @@ spec fn keeps_the_past(before: Mill, after: Mill) -> Bool {
         delivery.shipped is none
           or identical(after.accounts[at].deliveries.get(number), some(delivery))
       }
+  }
+}
+
+pub spec fn keeps_fabrics(before: Mill, after: Mill) -> Bool {
+  every at, account in before.accounts {
+    at < after.accounts.size and after.accounts[at].approval.fabric == account.approval.fabric
   }
 }
 
