@@ -29,6 +29,7 @@
 16. A picking list, however long, says CAUTION just when one of its rolls is beyond the tolerance from
     another on it, or from one already shipped for that order.
 17. A new piece never gets an earlier piece's code.
+18. A correction changes a sample's fabric only when I ask.
 
 ## Other rules
 - The difference between two colors is the straight distance between them in CIELAB (ΔE\*ab, 1976).

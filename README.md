@@ -88,7 +88,7 @@ Release it first if a cut is planned for it, or if its rolls would go beyond the
 |-|-|
 | `add-roll ROLL L A B METERS` | Enters a roll. |
 | `remove-roll ROLL` | Takes a free roll out of stock. |
-| `approve CUSTOMER SHADE L A B --tolerance DELTA` | Enters an approved sample. `--correct` replaces one that has no orders. |
+| `approve CUSTOMER SHADE L A B --tolerance DELTA` | Enters an approved sample. `--correct` replaces one that has no orders. It keeps the fabric, unless you give either `--fabric NAME` or `--no-fabric`. |
 | `order ORDER CUSTOMER SHADE METERS` | Enters an order. `--over PERCENT` limits how far it may run over, in all its deliveries together. |
 | `amend ORDER METERS` | Changes an open order's length in all, which has to be more than what has shipped. It keeps its rolls and its percentage. |
 | `pick ORDER` | Promises matching rolls to it, and prints the picking list. If that changes the rolls that it had, the first line says VOID, and which to put back. |
@@ -136,6 +136,7 @@ deleting a released piece's code, or changing a free roll, even the rest of a cu
 - An order keeps its promised rolls until it is itself picked again, shipped, released or canceled.
 - A sample and its tolerance don't change while they have orders or deliveries, and a shipment never
   changes.
+- A sample's fabric changes only by `approve --correct` with `--fabric` or `--no-fabric`.
 - Only `amend` changes an order's length, and nothing changes its percentage.
 - `amend` is allowed just when the order is open, the new length is more than what has shipped, no cut
   is planned for it, and what's shipped and picked is within its new limit, if it has one. It changes

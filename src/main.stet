@@ -77,8 +77,9 @@ data RollOptions {
 data ApproveOptions {
   tolerance: TypedTolerance,  // the largest color difference (ΔE*ab) that the customer accepts
   fabric: Code?,              // the kind of cloth, as entered with the rolls
+  no_fabric: Bool,            // give the sample no fabric, where a correction would keep it
   correct: Bool,              // replace a mistyped sample that hasn't been ordered yet
-}
+} where fabric is none or not no_fabric, "--fabric and --no-fabric can't both be given"
 
 data OrderOptions {
   over: TypedOverrun?,  // cut a roll if the order would run over by more than this
@@ -132,9 +133,14 @@ fn approve(
   options: ApproveOptions,
 ) -> Outcome {
   // A sample's fabric changes only if that's asked for.
-  claim if options.fabric is none { keeps_fabrics(old mill, mill) }
+  claim if options.fabric is none and not options.no_fabric { keeps_fabrics(old mill, mill) }
 
-  fabric = spelling.fabric(mill, options.fabric)
+  fabric = if options.correct and options.fabric is none and not options.no_fabric {
+    mill.account_for(customer, shade).approval.fabric
+  } else {
+    spelling.fabric(mill, options.fabric)
+  }
+
   approval = Approval { customer, shade, fabric, sample, tolerance: options.tolerance.value }
   if options.correct { mill.correct_approval(approval) } else { mill.approve(approval) }
   Outcome { output: reports.approval_line(approval) }

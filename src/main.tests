@@ -146,6 +146,43 @@ test "a correction that names no fabric keeps the one that was approved" with sc
   })
 }
 
+test "a correction has the fabric that's asked for, or else the one that it had" with scenarios {
+  with_shade(() => {
+    (first, had) = each(("", ""), ("--no-fabric", ""), ("--fabric silk", " in SILK"))
+    (second, has) = each(("", had), ("--no-fabric", ""), ("--fabric twill", " in TWILL"))
+    given(["approve Brook navy 50 0 0 --tolerance 1 --fabric satin", "{approve_navy} {first}"])
+    line = "Acme approved navy{has}: L* 50.00, a* 0.20, b* 0.00, within 1.00."
+    expect_output("approve Acme navy 50 0.2 0 --tolerance 1 --correct {second}", line)
+    expect run_command("history Acme navy").stdout.lines().first() == line
+    expect_refusal(
+      "approve Acme red 50 0 0 --tolerance 1 --correct {second}",
+      "Acme hasn't approved a sample of red",
+    )
+  })
+}
+
+test "--fabric and --no-fabric can't both be given" with scenarios {
+  with_shade(() => {
+    given([approve_navy])
+    before = read_file("shade.json")
+    command = each("{approve_navy} --correct", "approve Acme red 40 0 0 --tolerance 1")
+    result = run_command("{command} --fabric silk --no-fabric")
+    expect result.exit_code == 2 and result.stderr.contains("can't both be given")
+    expect read_file("shade.json") == before
+  })
+}
+
+test "a correction keeps the fabric that it finds, whoever acts at once" with scenarios {
+  with_shade(() => {
+    given(["{approve_navy} --fabric silk"])
+    check_concurrent(
+      "approve Acme navy 50 0.1 0 --tolerance 1 --correct",
+      "{approve_navy} --correct {each("--fabric twill", "--no-fabric")}",
+      reads: ["history Acme navy"],
+    )
+  })
+}
+
 test "a customer has an account for each shade, and an order's code is used once" with scenarios {
   with_shade(() => {
     given([
