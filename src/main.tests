@@ -681,6 +681,17 @@ test "how a word on record is typed makes no difference to any command" (seed: u
   })
 }
 
+test "a name or a code that's pasted with a direction mark is read without it" with scenarios {
+  with_shade(() => {
+    given([approve_navy])
+    expect run_command("history Acme\u{200e} navy") == run_command("history Acme navy")
+    expect_output(
+      "order \u{202a}a1\u{202c} Acme\u{200e} \u{200f}navy 1500",
+      "Added order A1, 1500.00 m.",
+    )
+  })
+}
+
 test "an older file that has two words that look alike loads, and each can be used" with scenarios {
   with_shade(() => {
     given(["approve Kır navy 50 0 0 --tolerance 1", "approve Other navy 60 0 0 --tolerance 1"])
