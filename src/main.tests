@@ -692,6 +692,62 @@ test "a name or a code that's pasted with a direction mark is read without it" w
   })
 }
 
+const marks = "\u{200e}\u{200f}\u{61c}\u{202a}\u{202b}\u{202c}\u{202d}\u{202e}\u{2066}\u{2067}\u{2068}\u{2069}".char_list()
+
+fn with_marks(word: Str, edit rng: random.Rng) -> Text {
+  var marked = ""
+  for piece in word.char_list().map(char => "{char}") + [""] {
+    for _ in 0..rng.below(3) { marked.push_char(marks[rng.below(marks.size)]) }
+    marked.add(piece)
+  }
+
+  marked
+}
+
+// These put each * on record.
+const first_uses_of_a_word: List<Text> = [
+  "add-roll * 50 0 0 5 --fabric *",
+  "approve * * 50 0 0 --tolerance 1 --fabric *",
+  "approve * * 50 0 0 --tolerance 1 --correct",
+  "order * * * 9",
+]
+
+test "direction marks make no difference to what any command prints or saves" (seed: u32)
+    with scenarios {
+  with_shade(() => {
+    var rng = random.new(seed)
+    given([approve_navy, "--data plain.json {approve_navy}"])
+    word = spellings[rng.below(spellings.size)]
+    for command in first_uses_of_a_word + uses_of_a_word {
+      var typed = ""
+      for char in command.chars {
+        typed.add(if char == '*' { "'{with_marks(word, edit rng)}'" } else { "{char}" })
+      }
+
+      plain = run_command("--data plain.json {command.replace("*", "'{word}'")}")
+      expect run_command(typed) == plain
+      expect read_file("shade.json") == read_file("plain.json")
+    }
+  })
+}
+
+test "a word is rejected if it's blank without its marks, or has a tab or a newline"
+    with scenarios {
+  with_shade(() => {
+    word = each("\u{200e}", "\u{202a} \u{202c}", "A\u{200e}\tB", "A\n\u{200f}")
+    for command in uses_of_a_word {
+      pieces = command.split('*').list()
+      for at in 1..pieces.size {
+        typed = "{pieces[..at].join("X")}'{word}'{pieces[at..].join("X")}"
+        result = run_command(typed)
+        expect result.exit_code == 2 and result.stderr.contains("can't be blank")
+      }
+    }
+
+    expect read_file("shade.json") is none
+  })
+}
+
 test "an older file that has two words that look alike loads, and each can be used" with scenarios {
   with_shade(() => {
     given(["approve Kır navy 50 0 0 --tolerance 1", "approve Other navy 60 0 0 --tolerance 1"])
