@@ -94,6 +94,9 @@
 - Case, invisible characters and extra spaces don't matter in any name or code, and i, ı, İ and I are
   one letter. So İ5 is refused if there's a roll I5. Accents and punctuation do matter. Rolls, orders
   and fabrics print in capitals.
+- The direction marks U+200E, U+200F, U+061C, U+202A to U+202E and U+2066 to U+2069 are dropped from
+  every typed name and code, so they're neither saved nor printed. One that's blank without them, or
+  has a tab or a newline, exits with 2.
 - If an older file has two names or codes that differ only in those ways, they stay separate, and
   each is reached by its own spelling.
 - A shipped roll's code can't be used again. An order that's canceled before any shipment is

@@ -14,7 +14,9 @@ import ./rolls { Roll }
 import ./spelling
 import ./stock
 import ./storage
-import ./typed_input { TypedAxis, TypedLength, TypedLightness, TypedOverrun, TypedTolerance }
+import ./typed_input {
+  TypedAxis, TypedCode, TypedLength, TypedLightness, TypedName, TypedOverrun, TypedTolerance,
+}
 
 // Only `storage.change` writes a file, so no command can save out of turn or a part at a time.
 claim never uses files except [files.read, storage.change]
@@ -29,7 +31,7 @@ data Options {
 type Command =
   // enter a new roll
   | add_roll(
-    roll: Code,
+    roll: TypedCode,
     l: TypedLightness,
     a: TypedAxis,
     b: TypedAxis,
@@ -37,30 +39,36 @@ type Command =
     RollOptions,
   )
   // take a free roll out of stock
-  | remove_roll(roll: Code)
+  | remove_roll(roll: TypedCode)
   // enter the sample that a customer approved
   | approve(
-    customer: Name,
-    shade: Name,
+    customer: TypedName,
+    shade: TypedName,
     l: TypedLightness,
     a: TypedAxis,
     b: TypedAxis,
     ApproveOptions,
   )
   // enter an order for an approved shade
-  | order(order: Code, customer: Name, shade: Name, meters: TypedLength, OrderOptions)
+  | order(
+    order: TypedCode,
+    customer: TypedName,
+    shade: TypedName,
+    meters: TypedLength,
+    OrderOptions,
+  )
   // change an open order's length, counting what has shipped
-  | amend(order: Code, meters: TypedLength)
+  | amend(order: TypedCode, meters: TypedLength)
   // promise matching rolls to an order, and print its picking list
-  | pick(order: Code)
+  | pick(order: TypedCode)
   // print an order's picking list again
-  | list(order: Code)
+  | list(order: TypedCode)
   // confirm that the picked rolls were sent today, or refuse if other rolls are named
-  | ship(order: Code, rolls: List<Code>, ShipOptions)
+  | ship(order: TypedCode, rolls: List<TypedCode>, ShipOptions)
   // free the rolls that were picked for an order
-  | release(order: Code)
+  | release(order: TypedCode)
   // cancel what's left of an order
-  | cancel(order: Code)
+  | cancel(order: TypedCode)
   // list the free rolls
   | rolls
   // list the open orders
@@ -68,15 +76,15 @@ type Command =
   // show how much free cloth matches each customer's next delivery
   | stock
   // print the shades that a customer has received
-  | history(customer: Name, shade: Name)
+  | history(customer: TypedName, shade: TypedName)
 
 data RollOptions {
-  fabric: Code?,  // the kind of cloth, if the mill weaves several
+  fabric: TypedCode?,  // the kind of cloth, if the mill weaves several
 }
 
 data ApproveOptions {
   tolerance: TypedTolerance,  // the largest color difference (ΔE*ab) that the customer accepts
-  fabric: Code?,              // the kind of cloth, as entered with the rolls
+  fabric: TypedCode?,         // the kind of cloth, as entered with the rolls
   no_fabric: Bool,            // give the sample no fabric, where a correction would keep it
   correct: Bool,              // replace a mistyped sample that hasn't been ordered yet
 } where fabric is none or not no_fabric, "--fabric and --no-fabric can't both be given"

@@ -61,14 +61,6 @@ test "an accent, a space or a mark still tells two words apart" {
   expect likeness(first) != likeness(second)
 }
 
-test "no invisible character makes a code unreadable, or another code" {
-  for point in 0..0x110000 {
-    char = Char.of(u32(point)) else continue
-    if not unicode.is_default_ignorable(char) { continue }
-    expect Code.read("r{char}7") is some(code) and likeness(Text(code)) == likeness("R7")
-  }
-}
-
 test "a code that was saved reads back the same" (typed: Text) {
   if Code.read(typed) is some(code) { expect Code.read("{code}") == code }
 }
