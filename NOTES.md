@@ -1,11 +1,5 @@
 # Notes
 
-## Open questions
-1. **What should `amend` do if the picked rolls would go beyond the order's new limit?** Say that 100 m
-   is picked for an order of 100 m with `--over 5`, and it's amended to 50 m. The ticket has it keep its
-   rolls, but rule 11 allows it only 52.50 m. So that `amend` is refused with exit 1, and says to release
-   the order first. The other ways are to cut or drop rolls that may be on the dock, or to bend rule 11.
-
 ## Rules that must always hold
 1. Every roll that a customer is promised or sent is within tolerance of the sample that they
    approved, and of every roll in their previous delivery of that shade.
