@@ -158,37 +158,37 @@ pub type SavedMill {
   rolls: Rolls,
   holders: Map<Code, Holder>,
   accounts: List<Account>,
-  // left out until there is one, so that earlier releases read the file
-  released_pieces: Set<Code>?,
+  released_pieces: Set<Code> = Set(),
 }
   claim every at, account in @accounts { holds_its_rolls(account, at, @rolls, @holders) }
   claim every at, account in @accounts { holds_its_rest(account, at, @rolls, @holders) }
   claim every code, holder in @holders { has_roll(@accounts, holder, code) }
 
-pub SavedMill is Json
+// Until a cut is released, earlier releases can still read the file.
+pub SavedMill is Json { omits_defaults = true }
 
 pub Mill is StandIn {
   rejection = "has a customer's shade, or an order, in two accounts"
 
   fn stand_in(self) -> SavedMill {
-    released_pieces = if @released_pieces.is_empty() { none } else { some(@released_pieces) }
-    SavedMill { rolls: @rolls, holders: @holders, accounts: @accounts, released_pieces }
+    SavedMill {
+      rolls: @rolls,
+      holders: @holders,
+      accounts: @accounts,
+      released_pieces: @released_pieces,
+    }
   }
 
   fn from_stand_in(take saved: SavedMill) -> Mill? {
     if repeats_a_shade(saved.accounts) or repeats_an_order(saved.accounts) { return none }
     SavedMill { rolls, holders, accounts, released_pieces } = take saved
-    Mill { rolls, holders, accounts, released_pieces: released_pieces else Set() }
+    Mill { rolls, holders, accounts, released_pieces }
   }
 }
 
 // These tests never turn away a mill that a command has left, and they change nothing in it.
 pub proof fn a_saved_mill_passes_the_tests(mill: Mill) {
   claim Mill.from_stand_in(mill.stand_in()) is some(loaded) and identical(loaded, mill)
-
-  maps_go_by_entries()
-  prove identical(mill.stand_in().accounts, mill.accounts)
-  prove identical(mill.stand_in().released_pieces else Set(), mill.released_pieces)
 }
 
 fn repeats_a_shade(accounts: [Account]) -> Bool {
