@@ -144,8 +144,9 @@ deleting a released piece's code, or changing a free roll, even the rest of a cu
 - A roll is cut only if all of it would take the order beyond its limit.
 - Only entering or removing a roll changes the total length of cloth on record. `release` and `cancel`
   free a roll that was to be cut, whole, and no roll has its piece's code. `ship` frees the rest.
-- A new piece's code wasn't already on record, and no earlier piece had it. That it has the lowest number,
-  and doesn't just look like an earlier code, is only tested.
+- A new piece's code wasn't already on record, and no earlier piece had it, unless that was released
+  before the codes were kept. That it has the lowest number, and doesn't look like an earlier code, is
+  only tested.
 
 **Also proved:**
 - A limit is the length plus the percentage, rounded down to 0.01 m.
@@ -187,5 +188,7 @@ crashes, as it would if a total of lengths overflowed. For every rule above, the
 - Saving, through crashes, power cuts and several people working at once.
 
 With 50,000 rolls and 500 customers, a command takes about 0.2 s, or up to 1 s if they all have orders
-for the same cloth. Picking 1,000 rolls out of 2,000 that match takes about 2 s, 5,000 out of 10,000
-takes 30 to 50 s, and 20,000 out of 25,000 about 4 minutes. Other changes wait meanwhile.
+for the same cloth. If each also had a previous delivery of 48 rolls of it, a change takes 3 to 6 s.
+Picking 1,000 rolls out of 2,000 that match takes about 2 s, 5,000 out of 10,000 takes 30 to 50 s, and
+20,000 out of 25,000 about 4 minutes. Other changes wait meanwhile. Comparing 5,000 picked rolls with
+200,000 that were sent for the same order adds about 2 s to `pick` and `list`.

@@ -140,8 +140,10 @@ fn approve(
   sample: Color,
   options: ApproveOptions,
 ) -> Outcome {
-  // A sample's fabric changes only if that's asked for.
-  claim if options.fabric is none and not options.no_fabric { keeps_fabrics(old mill, mill) }
+  // A sample's fabric changes only by a correction that asks for that.
+  claim if not options.correct or options.fabric is none and not options.no_fabric {
+    keeps_fabrics(old mill, mill)
+  }
 
   fabric = if options.correct and options.fabric is none and not options.no_fabric {
     mill.account_for(customer, shade).approval.fabric
