@@ -28,6 +28,28 @@ fn expect_refusal(command: Str, message: Str) {
   expect read_file("shade.json") == before
 }
 
+fn saved_records(file: Str = "shade.json") -> Text { read_file(file) else panic("it was saved") }
+
+// The command has to reject a file with these contents as damaged, and leave it alone.
+fn expect_damaged(contents: Str, command: Str = "orders", reason: Str? = none) {
+  write_file("shade.json", contents)
+  result = run_command(command)
+  prefix = "shade: the data file is damaged: "
+  expect result.exit_code == 2 and result.stdout == "" and result.stderr.starts_with(prefix)
+  if reason is some(words) { expect result.stderr == "{prefix}{words}\n" }
+  expect saved_records() == contents
+}
+
+// Replaces each * with the next word, in quotes.
+fn fill_in(command: Str, next_word: fn() -> Text) -> Text {
+  var typed = ""
+  for char in command.chars {
+    typed.add(if char == '*' { "'{next_word()}'" } else { "{char}" })
+  }
+
+  typed
+}
+
 test "rolls are entered, listed and removed" with scenarios {
   with_shade(() => {
     expect_first_output("add-roll r2 52.1 -3.25 14 60.5 --fabric twill", "Added roll R2, 60.50 m.")
@@ -57,11 +79,7 @@ test "a measurement that can't be right is rejected" with scenarios {
 
 test "a damaged file is reported and left alone" with scenarios {
   with_shade(() => {
-    contents = each("", `{}`, `{"rolls":{"R1":`)
-    write_file("shade.json", contents)
-    result = run_command(each("rolls", "add-roll R2 50 0 0 5"))
-    expect result.exit_code == 2 and result.stderr.starts_with("shade: the data file is damaged")
-    expect read_file("shade.json") == contents
+    expect_damaged(each("", `{}`, `{"rolls":{"R1":`), each("rolls", "add-roll R2 50 0 0 5"))
   })
 }
 
@@ -489,7 +507,6 @@ test "a file that was edited to break a rule is rejected" with scenarios {
   with_shade(() => {
     given_rivals()
     given(["pick A1"])
-    saved = read_file("shade.json") else panic("it was saved")
     (before, after) = each(
       (`"tolerance":1.00`, `"tolerance":0.05`),
       (`"account":2`, `"account":0`),
@@ -498,8 +515,7 @@ test "a file that was edited to break a rule is rejected" with scenarios {
         `"deliveries":[{"order":"B1","rolls":{"R1":{"color":{"l":50,"a":0,"b":0},"length":50}}}]`,
       ),
     )
-    write_file("shade.json", saved.replace(before, after))
-    expect run_command("orders").stderr.starts_with("shade: the data file is damaged")
+    expect_damaged(saved_records().replace(before, after))
   })
 }
 
@@ -536,9 +552,7 @@ test "a file whose deliveries were edited is rejected" with scenarios {
       (`"holders":{`, `"holders":{"R3":{"account":0,"delivery":1},`),  // held for nothing
       (`"R1":{"account":0,"delivery":0},`, ""),  // shipped, and free again
     )
-    write_file("shade.json", first_layout.replace(before, after))
-    result = run_command("orders")
-    expect result.exit_code == 2 and result.stderr.starts_with("shade: the data file is damaged")
+    expect_damaged(first_layout.replace(before, after))
   })
 }
 
@@ -549,17 +563,13 @@ test "a file that has a customer's shade or an order in two accounts is rejected
 
     // R2 matches the sample, but not what Acme last received.
     given(["add-roll R2 50 -0.6 0 60", "order C1 Clay navy 60"])
-    saved = read_file("shade.json") else panic("it was saved")
     (before, after) =
       each((`"Clay"`, `"Acme"`), (`"Clay"`, `" ACME"`), (`"C1"`, `"A1"`), (`"C1"`, `"a1"`))
-    edited = saved.replace(before, after)
-    write_file("shade.json", edited)
-    expect run_command(each("pick C1", "orders")) == CommandResult {
-      exit_code: 2,
-      stderr: "shade: the data file is damaged: has a customer's shade, or an order, in two accounts\n",
-    }
-
-    expect read_file("shade.json") == edited
+    expect_damaged(
+      saved_records().replace(before, after),
+      each("pick C1", "orders"),
+      reason: "has a customer's shade, or an order, in two accounts",
+    )
   })
 }
 
@@ -666,14 +676,9 @@ test "how a word on record is typed makes no difference to any command" (seed: u
       "approve {word} {word} 50 0 0 --tolerance 1 --fabric {word}",
     ])
     given(["order {word} {word} {word} 9"])
-    write_file("plain.json", read_file("shade.json") else panic("it was saved"))
+    write_file("plain.json", saved_records())
     for command in uses_of_a_word {
-      var typed = ""
-      for char in command.chars {
-        typed.add(if char == '*' { "'{spellings[rng.below(spellings.size)]}'" } else { "{char}" })
-      }
-
-      result = run_command(typed)
+      result = run_command(fill_in(command, () => spellings[rng.below(spellings.size)]))
       plain = run_command("--data plain.json {command.replace("*", word)}")
       expect (result.exit_code, result.stdout) == (plain.exit_code, plain.stdout)
       expect read_file("shade.json") == read_file("plain.json")
@@ -719,11 +724,7 @@ test "direction marks make no difference to what any command prints or saves" (s
     given([approve_navy, "--data plain.json {approve_navy}"])
     word = spellings[rng.below(spellings.size)]
     for command in first_uses_of_a_word + uses_of_a_word {
-      var typed = ""
-      for char in command.chars {
-        typed.add(if char == '*' { "'{with_marks(word, edit rng)}'" } else { "{char}" })
-      }
-
+      typed = fill_in(command, () => with_marks(word, edit rng))
       plain = run_command("--data plain.json {command.replace("*", "'{word}'")}")
       expect run_command(typed) == plain
       expect read_file("shade.json") == read_file("plain.json")
@@ -752,8 +753,7 @@ test "an older file that has two words that look alike loads, and each can be us
   with_shade(() => {
     given(["approve Kır navy 50 0 0 --tolerance 1", "approve Other navy 60 0 0 --tolerance 1"])
     given(["add-roll I1 50 0 0 5", "add-roll X1 60 0 0 7"])
-    saved = read_file("shade.json") else panic("it was saved")
-    write_file("shade.json", saved.replace("Other", "Kir").replace("X1", "I\u{307}1"))
+    write_file("shade.json", saved_records().replace("Other", "Kir").replace("X1", "I\u{307}1"))
     expect run_command("history kır navy").stdout.starts_with("Kır approved navy: L* 50.00")
     expect run_command("history kir navy").stdout.starts_with("Kir approved navy: L* 60.00")
     expect_output("remove-roll İ1", "Removed roll İ1.")
@@ -908,8 +908,7 @@ test "of two rolls that look alike in an older file, only the picked one ships" 
   with_shade(() => {
     given([approve_navy, "add-roll I1 60 0 0 5", "add-roll X1 50 0 0 5", "add-roll R2 50 0 0 5"])
     given(["order A1 Acme navy 10", "pick A1"])
-    saved = read_file("shade.json") else panic("it was saved")
-    write_file("shade.json", saved.replace("X1", "İ1"))
+    write_file("shade.json", saved_records().replace("X1", "İ1"))
     other = each("R2", "\u{feff}R2")
     expect_refusal(
       "ship A1 I1 {other}",
@@ -1144,11 +1143,11 @@ test "a roll that's to be cut is held whole, and is freed whole" with scenarios 
 test "a cut that's released leaves no trace in the records but its piece's code" with scenarios {
   with_shade(() => {
     given_a_roll_to_cut()
-    write_file("plain.json", read_file("shade.json") else panic("it was saved"))
+    write_file("plain.json", saved_records())
     more_rolls = ["add-roll R2 50 0 0 5", "add-roll R3 50 0 0 5"]
     given(["pick A1"] + more_rolls + ["release A1"])
     for command in more_rolls { given(["--data plain.json {command}"]) }
-    plain = read_file("plain.json") else panic("it was saved")
+    plain = saved_records("plain.json")
     expect read_file("shade.json") == plain.trim_suffix("}") + `,"released_pieces":["R1/1"]}`
   })
 }
@@ -1249,7 +1248,6 @@ test "a file whose cut or limit was edited is rejected" with scenarios {
   with_shade(() => {
     given_a_roll_to_cut()
     given(["pick A1"])
-    saved = read_file("shade.json") else panic("it was saved")
     (before, after) = each(
       (`"length":450.00`, `"length":450.01`),              // more cloth than the roll had
       (`"length":500.00`, `"length":50.00`),               // nothing left over
@@ -1258,9 +1256,7 @@ test "a file whose cut or limit was edited is rejected" with scenarios {
       (`"length":50.00,"over"`, `"length":40.00,"over"`),  // beyond the limit
       (`"over":5.00,`, ""),                                // no limit
     )
-    write_file("shade.json", saved.replace(before, after))
-    result = run_command("orders")
-    expect result.exit_code == 2 and result.stderr.starts_with("shade: the data file is damaged")
+    expect_damaged(saved_records().replace(before, after))
   })
 }
 
@@ -1656,7 +1652,7 @@ test "a number is read as it's written, or rejected for an exponent or a third d
   with_shade(() => {
     var rng = random.new(seed)
     given([approve_navy, "order A1 Acme navy 5"])
-    before = read_file("shade.json") else panic("it was saved")
+    before = saved_records()
     for command in uses_of_a_number {
       whole = 1 + rng.below(9)
       digits = List.filled_by(places, _ => "{rng.below(2) * rng.below(10)}").join("")
