@@ -1,34 +1,21 @@
-// These tests run the real main on a simulated machine.
+// These tests run whole commands.
 import random
 import server/scenarios {
   CommandResult, check_all_or_nothing, check_concurrent, read_file, run_command, write_file,
 }
-
-fn with_shade(scene: fn()) { scenarios.run(main, autostart: false, scene) }
-
-// Runs commands that have to succeed.
-fn given(commands: [Str]) {
-  for command in commands { expect run_command(command).exit_code == 0 }
+import ./command_tests/helpers {
+  approve_navy, expect_output, expect_refusal, first_layout, given, given_a_pick_to_amend,
+  given_a_roll_to_cut, given_a_short_pick, given_rivals, given_rivals_for_a_roll, navy_warning,
+  not_a1s_rolls, reads, saved_records, started, uses_of_a_word, void_a1,
 }
 
-fn expect_output(command: Str, lines: Str) {
-  expect run_command(command) == CommandResult { stdout: "{lines}\n" }
-}
-
-fn started(file: Str) -> Text { "shade: started new records in {file}.\n" }
+// Runs the real main on a simulated machine.
+pub fn with_shade(scene: fn()) { scenarios.run(main, autostart: false, scene) }
 
 fn expect_first_output(command: Str, lines: Str) {
   expect run_command(command)
     == CommandResult { stdout: "{lines}\n", stderr: started("shade.json") }
 }
-
-fn expect_refusal(command: Str, message: Str) {
-  before = read_file("shade.json")
-  expect run_command(command) == CommandResult { exit_code: 1, stderr: "shade: {message}\n" }
-  expect read_file("shade.json") == before
-}
-
-fn saved_records(file: Str = "shade.json") -> Text { read_file(file) else panic("it was saved") }
 
 // The command has to reject a file with these contents as damaged, and leave it alone.
 fn expect_damaged(contents: Str, command: Str = "orders", reason: Str? = none) {
@@ -89,13 +76,6 @@ test "--data names another file, and a report needs one" with scenarios {
     expect run_command("rolls")
       == CommandResult { exit_code: 2, stderr: "shade: \"shade.json\": no such file or folder\n" }
   })
-}
-
-const approve_navy = "approve Acme navy 50 0 0 --tolerance 1"
-
-fn navy_warning(matching: Str, shortfall: Str) -> Text {
-  "shade: warning: navy for Acme is running out. {matching} m matches, "
-    + "which is {shortfall} m too little for their open orders and one more.\n"
 }
 
 test "orders are entered, listed and canceled" with scenarios {
@@ -448,18 +428,6 @@ test "a usual order is the longest of the last three" with scenarios {
   })
 }
 
-// Two customers want the one free roll, and a third has a pick that's ready to ship.
-fn given_rivals() {
-  given(["add-roll R1 50 0 0 50", "add-roll R2 50 0.1 0 50"])
-  for customer in ["A", "B", "C"] {
-    given(["approve {customer} navy 50 0 0 --tolerance 1", "order {customer}1 {customer} navy 50"])
-  }
-
-  given(["pick C1"])
-}
-
-const reads: List<Text> = ["rolls", "orders", "stock", "history C navy"]
-
 table Rival | arguments: Str {
   pick_a    | "pick A1"
   pick_b    | "pick B1"
@@ -518,19 +486,6 @@ test "a file that was edited to break a rule is rejected" with scenarios {
     expect_damaged(saved_records().replace(before, after))
   })
 }
-
-// The first release saved this. It has a shipment and a pick.
-const first_layout =
-  `{"rolls":{"R1":{"fabric":"TWILL","color":{"l":50.00,"a":0.60,"b":0.00},"length":60.00},`
-    + `"R2":{"fabric":"TWILL","color":{"l":50.00,"a":0.30,"b":0.00},"length":5.50}},`
-    + `"holders":{"R1":{"account":0,"delivery":0},"R2":{"account":0,"delivery":1}},`
-    + `"accounts":[{"approval":{"customer":"Acme","shade":"navy","fabric":"TWILL",`
-    + `"sample":{"l":50.00,"a":0.00,"b":0.00},"tolerance":1.00},`
-    + `"orders":{"A1":{"length":60.00,"is_canceled":false},"A2":{"length":5.00,"is_canceled":false}},`
-    + `"deliveries":[{"order":"A1","rolls":{"R1":{"fabric":"TWILL",`
-    + `"color":{"l":50.00,"a":0.60,"b":0.00},"length":60.00}},"shipped":"2027-01-07"},`
-    + `{"order":"A2","rolls":{"R2":{"fabric":"TWILL",`
-    + `"color":{"l":50.00,"a":0.30,"b":0.00},"length":5.50}}}]}]}`
 
 test "a file from the first release is read, and is saved again as it was" with scenarios {
   with_shade(() => {
@@ -644,27 +599,6 @@ const spellings: List<Text> = [
   "Işık\u{a0}İpek",
   "\u{feff}Işık İpek",
   "Işık \u{200b} İ\u{ad}pek",
-]
-
-// Each * is a word that's on record by then. Every command that takes one is here.
-const uses_of_a_word: List<Text> = [
-  "add-roll * 50 0 0 7",
-  "add-roll R2 50 0 0 5 --fabric *",
-  "approve * * 50 0 0 --tolerance 1",
-  "approve * * 50 0 0 --tolerance 1 --correct",
-  "approve Acme navy 50 0 0 --tolerance 1 --fabric *",
-  "order * * * 7",
-  "order A2 * * 7",
-  "amend * 8",
-  "pick *",
-  "list *",
-  "release *",
-  "pick *",
-  "ship * * --partial",
-  "ship * --partial",
-  "cancel *",
-  "history * *",
-  "remove-roll *",
 ]
 
 test "how a word on record is typed makes no difference to any command" (seed: u32) with scenarios {
@@ -788,14 +722,6 @@ test "a short order's list asks for a new pick once more matching cloth is free"
   })
 }
 
-const void_a1 = "VOID: the earlier list for order A1 no longer holds."
-
-// Order A1, for 100 m, is picked short with R1, which only just matches.
-fn given_a_short_pick() {
-  given([approve_navy, "add-roll R1 50 0.9 0 30", "order A1 Acme navy 100"])
-  expect run_command("pick A1").exit_code == 3
-}
-
 test "a pick that swaps an order's rolls voids the earlier list" with scenarios {
   with_shade(() => {
     given_a_short_pick()
@@ -853,8 +779,6 @@ test "the rolls to put back are sorted, and leave out those that stay" with scen
     expect run_command("pick A1").stdout.lines().first() == "{void_a1} Put back: R1, R4."
   })
 }
-
-const not_a1s_rolls = "those aren't the rolls that are picked for order A1"
 
 test "rolls that are named ship only if they're exactly the picked ones" with scenarios {
   with_shade(() => {
@@ -1037,12 +961,6 @@ test "a percentage that can't be right is rejected" with scenarios {
     expect run_command("order A1 Acme navy 50 --over {percent}").exit_code == 2
     expect_output("orders", "There are no open orders.")
   })
-}
-
-// Order A1, for 50 m, is to be cut from R1, which has 500 m. Brook wants 100 m of the same shade.
-fn given_a_roll_to_cut() {
-  given([approve_navy, "approve Brook navy 50 0 0 --tolerance 1", "add-roll R1 50 0.2 0 500"])
-  given(["order A1 Acme navy 50 --over 5", "order B1 Brook navy 100"])
 }
 
 test "a roll is cut if the order would go beyond its limit, and the piece ships" with scenarios {
@@ -1337,12 +1255,6 @@ test "the rests that would match are sorted, just before SHORT or PICK AGAIN" wi
   })
 }
 
-// One order has a cut planned, and another would need one from the same roll.
-fn given_rivals_for_a_roll() {
-  given_a_roll_to_cut()
-  given(["cancel B1", "order B1 Brook navy 100 --over 0", "pick A1"])
-}
-
 test "a roll is cut for one order at a time, whoever acts at once" with scenarios {
   with_shade(() => {
     given_rivals_for_a_roll()
@@ -1357,12 +1269,6 @@ test "whatever fails, a cut is made or undone whole or not at all" with scenario
     given_rivals_for_a_roll()
     check_all_or_nothing(each("ship A1", "release A1"), reads: ["rolls", "orders", "stock"])
   })
-}
-
-// Order A1, for 50 m, is picked with R1, which has 60 m. R2, which has 40 m, is free.
-fn given_a_pick_to_amend(options: Str = "") {
-  given([approve_navy, "add-roll R1 50 0.2 0 60", "order A1 Acme navy 50 {options}", "pick A1"])
-  given(["add-roll R2 50 0.3 0 40"])
 }
 
 test "an order is made longer and shorter, and keeps its rolls" with scenarios {
