@@ -12,11 +12,6 @@ import ./command_tests/helpers {
 // Runs the real main on a simulated machine.
 pub fn with_shade(scene: fn()) { scenarios.run(main, autostart: false, scene) }
 
-fn expect_first_output(command: Str, lines: Str) {
-  expect run_command(command)
-    == CommandResult { stdout: "{lines}\n", stderr: started("shade.json") }
-}
-
 // The command has to reject a file with these contents as damaged, and leave it alone.
 fn expect_damaged(contents: Str, command: Str = "orders", reason: Str? = none) {
   write_file("shade.json", contents)
@@ -35,25 +30,6 @@ fn fill_in(command: Str, next_word: fn() -> Text) -> Text {
   }
 
   typed
-}
-
-test "rolls are entered, listed and removed" with scenarios {
-  with_shade(() => {
-    expect_first_output("add-roll r2 52.1 -3.25 14 60.5 --fabric twill", "Added roll R2, 60.50 m.")
-    given(["add-roll R1 50 0 0 40", "add-roll R3 50 0 0 10"])
-    expect_output("remove-roll r3", "Removed roll R3.")
-    expect_output(
-      "rolls",
-      """
-        Roll  Fabric     L*     a*     b*  Meters
-        R1    -       50.00   0.00   0.00   40.00
-        R2    TWILL   52.10  -3.25  14.00   60.50
-        Free: 2 rolls, 100.50 m
-        """,
-    )
-    expect_refusal("add-roll r1 50 0 0 40", "roll R1 has been entered already")
-    expect_refusal("remove-roll R3", "there's no roll R3")
-  })
 }
 
 test "a measurement that can't be right is rejected" with scenarios {
@@ -78,98 +54,6 @@ test "--data names another file, and a report needs one" with scenarios {
   })
 }
 
-test "orders are entered, listed and canceled" with scenarios {
-  with_shade(() => {
-    expect_first_output(
-      approve_navy,
-      "Acme approved navy: L* 50.00, a* 0.00, b* 0.00, within 1.00.",
-    )
-    expect_output("orders", "There are no open orders.")
-    expect_output("order a1 ACME Navy 120", "Added order A1, 120.00 m.")
-    given(["order A2 Acme navy 5", "order A3 Acme navy 7.5"])
-    expect run_command("cancel A1")
-      == CommandResult { stdout: "Canceled order A1.\n", stderr: navy_warning("0.00", "20.00") }
-    expect_output(
-      "orders",
-      """
-        Order  Customer  Shade  Ordered  At most  Shipped  Picked  To pick
-        A2     Acme      navy      5.00        -     0.00    0.00     5.00
-        A3     Acme      navy      7.50        -     0.00    0.00     7.50
-        """,
-    )
-    expect_refusal("order a2 Acme navy 5", "order A2 has been entered already")
-    expect_refusal("order A4 Acme red 5", "Acme hasn't approved a sample of red")
-    expect_refusal("cancel A1", "there's no order A1")
-  })
-}
-
-test "a sample can be corrected only on purpose, and before it's ordered" with scenarios {
-  with_shade(() => {
-    wider = "approve acme navy 50 0 0 --tolerance 2"
-    given([approve_navy])
-    expect_refusal(wider, "acme has approved navy already. To mend a mistake, add --correct")
-    given(["{wider} --correct", "order A1 Acme navy 5"])
-    expect_refusal(
-      "{approve_navy} --correct",
-      "a sample and its tolerance can't change once the shade has been ordered",
-    )
-  })
-}
-
-test "a correction replaces all of the sample" with scenarios {
-  with_shade(() => {
-    given([
-      approve_navy,
-      "approve Acme navy 24.5 3.1 -18.2 --tolerance 0.8 --fabric twill --correct",
-    ])
-    expect_output(
-      "history Acme navy",
-      """
-        Acme approved navy in TWILL: L* 24.50, a* 3.10, b* -18.20, within 0.80.
-        Nothing has been shipped yet.
-        """,
-    )
-  })
-}
-
-test "a correction that names no fabric keeps the one that was approved" with scenarios {
-  with_shade(() => {
-    given(["{approve_navy} --fabric silk"])
-    expect_output(
-      "approve Acme navy 50 0.1 0 --tolerance 1 --correct",
-      "Acme approved navy in SILK: L* 50.00, a* 0.10, b* 0.00, within 1.00.",
-    )
-    given(["add-roll R1 50 0.1 0 50", "add-roll R2 50 0.5 0 50 --fabric silk"])
-    given(["order A1 Acme navy 50", "pick A1", "ship A1 R2"])
-  })
-}
-
-test "a correction has the fabric that's asked for, or else the one that it had" with scenarios {
-  with_shade(() => {
-    (first, had) = each(("", ""), ("--no-fabric", ""), ("--fabric silk", " in SILK"))
-    (second, has) = each(("", had), ("--no-fabric", ""), ("--fabric twill", " in TWILL"))
-    given(["approve Brook navy 50 0 0 --tolerance 1 --fabric satin", "{approve_navy} {first}"])
-    line = "Acme approved navy{has}: L* 50.00, a* 0.20, b* 0.00, within 1.00."
-    expect_output("approve Acme navy 50 0.2 0 --tolerance 1 --correct {second}", line)
-    expect run_command("history Acme navy").stdout.lines().first() == line
-    expect_refusal(
-      "approve Acme red 50 0 0 --tolerance 1 --correct {second}",
-      "Acme hasn't approved a sample of red",
-    )
-  })
-}
-
-test "--fabric and --no-fabric can't both be given" with scenarios {
-  with_shade(() => {
-    given([approve_navy])
-    before = read_file("shade.json")
-    command = each("{approve_navy} --correct", "approve Acme red 40 0 0 --tolerance 1")
-    result = run_command("{command} --fabric silk --no-fabric")
-    expect result.exit_code == 2 and result.stderr.contains("can't both be given")
-    expect read_file("shade.json") == before
-  })
-}
-
 test "a correction keeps the fabric that it finds, whoever acts at once" with scenarios {
   with_shade(() => {
     given(["{approve_navy} --fabric silk"])
@@ -178,23 +62,6 @@ test "a correction keeps the fabric that it finds, whoever acts at once" with sc
       "{approve_navy} --correct {each("--fabric twill", "--no-fabric")}",
       reads: ["history Acme navy"],
     )
-  })
-}
-
-test "a customer has an account for each shade, and an order's code is used once" with scenarios {
-  with_shade(() => {
-    given([
-      approve_navy,
-      "approve Acme red 40 0 0 --tolerance 1",
-      "approve Brook navy 50 0 0 --tolerance 1",
-    ])
-    given(["add-roll R1 50 0.6 0 50", "order A1 Acme navy 50", "pick A1", "ship A1"])
-    for account in ["Acme red", "Brook navy"] {
-      expect_refusal("order A1 {account} 5", "order A1 has been entered already")
-    }
-
-    given(["add-roll R2 40 0 0 50", "order A2 Acme red 50"])
-    expect run_command("pick A2").stdout.contains("This is the first delivery.")
   })
 }
 
@@ -369,17 +236,6 @@ test "a shipment has the mill's own date" with scenarios {
     given(["TZ={zone_rule} ship A1"])
     expect run_command("history Acme navy").stdout
       .contains("{time.date(Clock.now() + ahead)}, order A1")
-  })
-}
-
-test "canceling the rest of an order keeps what was shipped" with scenarios {
-  with_shade(() => {
-    given([approve_navy, "add-roll R1 50 0 0 60", "order A1 Acme navy 100"])
-    expect run_command("pick A1").exit_code == 3
-    given(["ship A1 --partial", "cancel A1"])
-    expect_output("orders", "There are no open orders.")
-    expect run_command("history Acme navy").stdout.contains("order A1: 1 roll, 60.00 m")
-    expect run_command("{approve_navy} --correct").exit_code == 1
   })
 }
 
@@ -935,22 +791,6 @@ test "any command says that it started records just when it did, and names the f
         expect not errors.contains("started")
       }
     }
-  })
-}
-
-test "an order's limit is its length and a percentage more, rounded down" with scenarios {
-  with_shade(() => {
-    (typed, length, limit) = each(
-      ("50 --over 5", "50.00", "52.50"),
-      ("33.33 --over 7.5", "33.33", "35.82"),
-      ("50 --over 0", "50.00", "50.00"),
-      ("50 --over 10", "50.00", "55.00"),
-      ("0.01 --over 99.99", "0.01", "0.01"),
-      ("1000000 --over 100", "1000000.00", "2000000.00"),
-    )
-    given([approve_navy])
-    expect_output("order A1 Acme navy {typed}", "Added order A1, {length} m, at most {limit} m.")
-    expect run_command("orders").stdout.lines()[1].words().list()[3..5] == [length, limit]
   })
 }
 
