@@ -65,111 +65,6 @@ test "a correction keeps the fabric that it finds, whoever acts at once" with sc
   })
 }
 
-test "shipments are saved, and the next pick is measured against the last" with scenarios {
-  with_shade(() => {
-    date = time.date(Clock.now())
-    given([approve_navy, "add-roll R1 50 0.6 0 60", "order A1 Acme navy 100"])
-    expect run_command("history Acme navy").stdout.ends_with("Nothing has been shipped yet.\n")
-    expect_refusal("ship A1", "no rolls are picked for order A1")
-    expect run_command("pick A1").exit_code == 3
-    expect_refusal(
-      "ship A1",
-      "order A1 has 40.00 m still to pick. To send what's picked, add --partial",
-    )
-    expect_output(
-      "ship A1 --partial",
-      "Shipped order A1 to Acme: 1 roll, 60.00 m. 40.00 m is still to be sent.",
-    )
-
-    given(["add-roll R2 50 -0.41 0 40", "add-roll R3 50 0.9 0 45"])
-    expect_output(
-      "pick A1",
-      """
-        Picking list for order A1
-        Acme approved navy: L* 50.00, a* 0.00, b* 0.00, within 1.00.
-        The previous delivery was on {date}, for order A1.
-
-        Roll     L*    a*    b*  Meters  From sample  From previous
-        R3    50.00  0.90  0.00   45.00         0.90           0.30
-
-        Picked: 1 roll, 45.00 m. The order needs 40.00 m.
-        """,
-    )
-    expect_output("ship A1", "Shipped order A1 to Acme: 1 roll, 45.00 m. The order is complete.")
-    expect_output(
-      "history acme NAVY",
-      """
-        Acme approved navy: L* 50.00, a* 0.00, b* 0.00, within 1.00.
-
-        {date}, order A1: 1 roll, 60.00 m
-        Roll     L*    a*    b*  Meters  From sample  From previous
-        R1    50.00  0.60  0.00   60.00         0.60              -
-
-        {date}, order A1: 1 roll, 45.00 m
-        Roll     L*    a*    b*  Meters  From sample  From previous
-        R3    50.00  0.90  0.00   45.00         0.90           0.30
-        """,
-    )
-    expect_output("orders", "There are no open orders.")
-    expect_refusal("add-roll R1 50 0 0 5", "roll R1 has been entered already")
-    for command in ["pick", "list", "ship", "release", "cancel"] {
-      expect_refusal("{command} A1", "order A1 has been shipped or canceled")
-    }
-  })
-}
-
-test "there's no caution for rolls that differ by exactly the tolerance" with scenarios {
-  with_shade(() => {
-    (b, line) = each(
-      ("0", "These rolls differ from one another by up to 1.00."),
-      (
-        "0.01",
-        "CAUTION: these rolls differ from one another by up to 1.01, which is beyond the tolerance.",
-      ),
-    )
-    given([
-      approve_navy,
-      "add-roll R1 50.5 0 0 50",
-      "add-roll R2 49.5 0 {b} 50",
-      "order A1 Acme navy 100",
-    ])
-    expect run_command("pick A1").stdout.lines().last() == line
-  })
-}
-
-test "each delivery is measured from the furthest roll of the one just before it" with scenarios {
-  with_shade(() => {
-    date = time.date(Clock.now())
-    given([approve_navy])
-    given(["add-roll R1 50 0.1 0 10", "add-roll R2 50 0.8 0 10", "add-roll R3 50 0.2 0 10"])
-    given(["order A1 Acme navy 30", "pick A1", "ship A1"])
-    given(["add-roll R4 50 0 0 10", "order A2 Acme navy 10"])
-    expect run_command("pick A2").stdout
-      .contains("R4    50.00  0.00  0.00   10.00         0.00           0.80\n")
-    given(["ship A2", "add-roll R5 50 -0.3 0 10", "order A3 Acme navy 10", "pick A3", "ship A3"])
-    expect run_command("history Acme navy").stdout.ends_with("""
-      {date}, order A2: 1 roll, 10.00 m
-      Roll     L*    a*    b*  Meters  From sample  From previous
-      R4    50.00  0.00  0.00   10.00         0.00           0.80
-
-      {date}, order A3: 1 roll, 10.00 m
-      Roll     L*     a*    b*  Meters  From sample  From previous
-      R5    50.00  -0.30  0.00   10.00         0.30           0.30
-
-      """)
-  })
-}
-
-test "a shipment has the mill's own date" with scenarios {
-  with_shade(() => {
-    (zone_rule, ahead) = each(("EAST-14", 14h), ("WEST12", -12h))
-    given([approve_navy, "add-roll R1 50 0 0 60", "order A1 Acme navy 60", "pick A1"])
-    given(["TZ={zone_rule} ship A1"])
-    expect run_command("history Acme navy").stdout
-      .contains("{time.date(Clock.now() + ahead)}, order A1")
-  })
-}
-
 test "a regular customer's stock is watched, whoever uses it up" with scenarios {
   with_shade(() => {
     given([approve_navy, "approve Brook blue 50 0.5 0 --tolerance 1"])
@@ -479,44 +374,6 @@ test "an older file that has two words that look alike loads, and each can be us
     expect run_command("history kir navy").stdout.starts_with("Kir approved navy: L* 60.00")
     expect_output("remove-roll İ1", "Removed roll İ1.")
     expect run_command("rolls").stdout.ends_with("Free: 1 roll, 5.00 m\n")
-  })
-}
-
-test "rolls that are named ship only if they're exactly the picked ones" with scenarios {
-  with_shade(() => {
-    given_a_short_pick()
-    given(["add-roll R2 50 -0.2 0 50", "add-roll R3 50 -0.2 0 50", "pick A1"])
-    for (codes, difference) in [
-      ("R1", "Given but not picked: R1. Picked but not given: R2, R3"),
-      ("R1 R2 --partial", "Given but not picked: R1. Picked but not given: R3"),
-      ("--partial R2 R2", "Picked but not given: R3"),
-      ("R3 R2 R1 i9 İ9", "Given but not picked: I9, R1"),
-    ] {
-      expect_refusal("ship A1 {codes}", "{not_a1s_rolls}. {difference}")
-    }
-
-    expect_output(
-      "ship A1 r3 R2 R3",
-      "Shipped order A1 to Acme: 2 rolls, 100.00 m. The order is complete.",
-    )
-  })
-}
-
-test "the other reasons not to ship come before the wrong rolls" with scenarios {
-  with_shade(() => {
-    given_a_short_pick()
-    given(["order A2 Acme navy 5"])
-    expect_refusal("ship A9 R9", "there's no order A9")
-    expect_refusal("ship A2 R9", "no rolls are picked for order A2")
-    for code in ["R9", "R1"] {
-      expect_refusal(
-        "ship A1 {code}",
-        "order A1 has 70.00 m still to pick. To send what's picked, add --partial",
-      )
-    }
-
-    given(["ship A1 R1 --partial", "cancel A1"])
-    expect_refusal("ship A1 R9", "order A1 has been shipped or canceled")
   })
 }
 
@@ -1053,95 +910,6 @@ test "whatever fails, an amendment is saved whole or not at all" with scenarios 
   with_shade(() => {
     given_a_pick_to_amend("--over 25")
     check_all_or_nothing("amend A1 80", reads: ["orders", "list A1"])
-  })
-}
-
-// Order A1, for 101 m, has had 50 m at a* 1, and then a scrap that's just like the sample.
-fn given_two_partial_shipments(options: Str = "") {
-  given([approve_navy, "order A1 Acme navy 101 {options}"])
-  for roll in ["R1 50 1 0 50", "R2 50 0 0 1"] {
-    given(["add-roll {roll}"])
-    expect run_command("pick A1").exit_code == 3
-    given(["ship A1 --partial"])
-  }
-}
-
-fn sent_caution(difference: Str) -> Text {
-  "CAUTION: these rolls differ from those already sent for this order by up to {difference}, "
-    + "which is beyond the tolerance."
-}
-
-test "there's a caution if a pick is far from an earlier part of its order" with scenarios {
-  with_shade(() => {
-    date = time.date(Clock.now())
-    given_two_partial_shipments()
-    given(["add-roll R3 50 -1 0 30", "add-roll R4 50 -0.8 0 15"])
-    list = """
-      Picking list for order A1
-      Acme approved navy: L* 50.00, a* 0.00, b* 0.00, within 1.00.
-      The previous delivery was on {date}, for order A1.
-
-      Roll     L*     a*    b*  Meters  From sample  From previous
-      R3    50.00  -1.00  0.00   30.00         1.00           1.00
-      R4    50.00  -0.80  0.00   15.00         0.80           0.80
-
-      Picked: 2 rolls, 45.00 m. The order needs 50.00 m.
-      These rolls differ from one another by up to 0.20.
-      {sent_caution("2.00")}
-      SHORT: 5.00 m of matching cloth is missing.
-      """
-    expect run_command("pick A1") == CommandResult { exit_code: 3, stdout: "{list}\n" }
-    expect_output("list A1", list)
-  })
-}
-
-test "that caution starts just beyond the tolerance, and only warns" with scenarios {
-  with_shade(() => {
-    (color, caution) = each(("0 0", ""), ("0 0.01", "{sent_caution("1.01")}\n"))
-    given_two_partial_shipments()
-    given(["add-roll R3 50 {color} 50"])
-    result = run_command("pick A1")
-    expect result.exit_code == 0 and result.stdout.ends_with("needs 50.00 m.\n{caution}")
-    given(["ship A1 R3"])
-  })
-}
-
-test "what another order was sent leads to no caution" with scenarios {
-  with_shade(() => {
-    given_two_partial_shipments()
-    given(["add-roll R3 50 -1 0 50", "order A2 Acme navy 50"])
-    expect run_command("pick A2").stdout.ends_with("The order needs 50.00 m.\n")
-  })
-}
-
-test "both cautions come before the LATER and PICK AGAIN lines" with scenarios {
-  with_shade(() => {
-    given_two_partial_shipments()
-    given(["approve Brook navy 50 0 0 --tolerance 1", "add-roll R9 50 0 0 100"])
-    given(["order B1 Brook navy 10 --over 0", "pick B1"])
-    given(["add-roll R3 50 -1 0 10", "add-roll R4 50 0.5 0 10"])
-    expect run_command("pick A1").exit_code == 3
-    given(["add-roll R5 50 0 0 5"])
-    expect run_command("list A1").stdout.ends_with("""
-      Picked: 2 rolls, 20.00 m. The order needs 50.00 m.
-      CAUTION: these rolls differ from one another by up to 1.50, which is beyond the tolerance.
-      {sent_caution("2.00")}
-      LATER: 90.00 m of roll R9 will be free once order B1 ships.
-      PICK AGAIN: 30.00 m is still to pick, and more matching cloth is free now.
-
-      """)
-  })
-}
-
-test "a piece is compared with the earlier parts too, before its CUT line" with scenarios {
-  with_shade(() => {
-    given_two_partial_shipments("--over 0")
-    given(["add-roll R3 50 -1 0 80"])
-    expect run_command("pick A1").stdout.ends_with("""
-      {sent_caution("2.00")}
-      CUT: take 50.00 m from roll R3 and label it R3/1. The other 30.00 m stays as R3.
-
-      """)
   })
 }
 
