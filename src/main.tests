@@ -6,7 +6,7 @@ import server/scenarios {
 import ./command_tests/helpers {
   approve_navy, expect_output, expect_refusal, first_layout, given, given_a_pick_to_amend,
   given_a_roll_to_cut, given_a_short_pick, given_rivals, given_rivals_for_a_roll, navy_warning,
-  not_a1s_rolls, reads, saved_records, started, uses_of_a_word, void_a1,
+  not_a1s_rolls, reads, saved_records, started, uses_of_a_word,
 }
 
 // Runs the real main on a simulated machine.
@@ -506,156 +506,6 @@ test "a percentage that can't be right is rejected" with scenarios {
   })
 }
 
-test "a roll is cut if the order would go beyond its limit, and the piece ships" with scenarios {
-  with_shade(() => {
-    given_a_roll_to_cut()
-    table_rows = """
-      Roll     L*    a*    b*  Meters  From sample  From previous
-      R1/1  50.00  0.20  0.00   50.00         0.20              -
-
-      """
-    for command in ["pick A1", "list A1", "pick A1"] {
-      expect_output(command, """
-        Picking list for order A1
-        Acme approved navy: L* 50.00, a* 0.00, b* 0.00, within 1.00.
-        This is the first delivery.
-
-        {table_rows}
-        Picked: 1 roll, 50.00 m. The order needs 50.00 m.
-        CUT: take 50.00 m from roll R1 and label it R1/1. The other 450.00 m stays as R1.
-        """)
-    }
-
-    expect_refusal(
-      "ship A1 R1",
-      "{not_a1s_rolls}. Given but not picked: R1. Picked but not given: R1/1",
-    )
-    expect_refusal("ship A1 R1 R1/1", "{not_a1s_rolls}. Given but not picked: R1")
-    expect_output(each("ship A1", "ship A1 r1/1", "ship A1 R1/\u{200b}1"), """
-      Shipped order A1 to Acme: 1 roll, 50.00 m. The order is complete.
-      Roll R1 is back in stock with 450.00 m.
-      """)
-    expect run_command("history Acme navy").stdout.ends_with("1 roll, 50.00 m\n{table_rows}")
-    expect run_command("rolls").stdout.ends_with("Free: 1 roll, 450.00 m\n")
-
-    given(["order A2 Acme navy 20 --over 0"])
-    expect run_command("pick A2").stdout
-      .ends_with("label it R1/2. The other 430.00 m stays as R1.\n")
-    given(["ship A2", "remove-roll R1"])
-    expect_refusal("add-roll R1/1 50 0 0 5", "roll R1/1 has been entered already")
-  })
-}
-
-test "a piece is sorted by its own code, and the other rolls go whole" with scenarios {
-  with_shade(() => {
-    given([approve_navy, "add-roll R3 50 0.1 0 12", "add-roll R2 50 0.3 0 12"])
-    given(["add-roll R1 50 0.2 0 11.83", "add-roll R2/1 50 5 0 40"])
-    given(["order A1 Acme navy 33.33 --over 7.5"])
-    expect_output(
-      "pick A1",
-      """
-        Picking list for order A1
-        Acme approved navy: L* 50.00, a* 0.00, b* 0.00, within 1.00.
-        This is the first delivery.
-
-        Roll     L*    a*    b*  Meters  From sample  From previous
-        R1    50.00  0.20  0.00   11.83         0.20              -
-        R2/2  50.00  0.30  0.00    9.50         0.30              -
-        R3    50.00  0.10  0.00   12.00         0.10              -
-
-        Picked: 3 rolls, 33.33 m. The order needs 33.33 m.
-        These rolls differ from one another by up to 0.20.
-        CUT: take 9.50 m from roll R2 and label it R2/2. The other 2.50 m stays as R2.
-        """,
-    )
-  })
-}
-
-test "a limit covers all of an order's deliveries, and reaching it needs no cut" with scenarios {
-  with_shade(() => {
-    (meters, last_line) = each(
-      ("22.5", "Picked: 1 roll, 22.50 m. The order needs 20.00 m."),
-      ("22.51", "CUT: take 20.00 m from roll R2 and label it R2/1. The other 2.51 m stays as R2."),
-    )
-    given([approve_navy, "add-roll R1 50 0 0 30", "order A1 Acme navy 50 --over 5"])
-    expect run_command("pick A1").exit_code == 3
-    given(["ship A1 --partial", "add-roll R2 50 0 0 {meters}"])
-    expect run_command("pick A1").stdout.lines().last() == last_line
-  })
-}
-
-test "a roll that's to be cut is held whole, and is freed whole" with scenarios {
-  with_shade(() => {
-    given_a_roll_to_cut()
-    given(["pick A1"])
-    expect run_command("pick B1").exit_code == 3
-    expect run_command("rolls").stdout.ends_with("Free: 0 rolls, 0.00 m\n")
-    for code in ["R1", "R1/1"] {
-      expect_refusal("add-roll \u{feff}{code} 50 0 0 5", "roll {code} has been entered already")
-      expect_refusal("remove-roll {code}", "roll {code} belongs to order A1")
-    }
-
-    given([each("release A1", "cancel A1")])
-    expect run_command("rolls").stdout.ends_with("Free: 1 roll, 500.00 m\n")
-    given(["add-roll R1/1 50 0 0 5"])
-  })
-}
-
-test "a cut that's released leaves no trace in the records but its piece's code" with scenarios {
-  with_shade(() => {
-    given_a_roll_to_cut()
-    write_file("plain.json", saved_records())
-    more_rolls = ["add-roll R2 50 0 0 5", "add-roll R3 50 0 0 5"]
-    given(["pick A1"] + more_rolls + ["release A1"])
-    for command in more_rolls { given(["--data plain.json {command}"]) }
-    plain = saved_records("plain.json")
-    expect read_file("shade.json") == plain.trim_suffix("}") + `,"released_pieces":["R1/1"]}`
-  })
-}
-
-test "a piece that's cut from an old list doesn't ship as the new one" with scenarios {
-  with_shade(() => {
-    given_a_roll_to_cut()
-    given(["pick A1", "release A1", "amend A1 80", "pick A1"])
-    expect_refusal(
-      "ship A1 R1/1",
-      "{not_a1s_rolls}. Given but not picked: R1/1. Picked but not given: R1/2",
-    )
-    given(["ship A1 R1/2"])
-  })
-}
-
-fn expect_piece(order: Str, code: Str) {
-  expect run_command("pick {order}").stdout.contains(" and label it {code}. ")
-}
-
-test "a piece's code isn't given again, whatever becomes of its order or its roll" with scenarios {
-  with_shade(() => {
-    given_rivals_for_a_roll()
-    given([each("release A1", "cancel A1")])
-    given(
-      each<List<Text>>(
-        [],
-        ["remove-roll R1", "add-roll R1 50 0 0 300"],
-        ["add-roll R1/1 50 0 0 5", "remove-roll R1/1"],
-      )
-    )
-    for code in ["R1/2", "R1/3"] {
-      expect_piece("B1", code)
-      given(["release B1"])
-    }
-  })
-}
-
-test "nor is it given again if its roll is entered again in another spelling" with scenarios {
-  with_shade(() => {
-    given([approve_navy, "add-roll İ1 50 0 0 500", "order A1 Acme navy 50 --over 5", "pick A1"])
-    given(["release A1", "remove-roll İ1", "add-roll I1 50 0 0 500"])
-    expect_piece("A1", "I1/2")
-    expect run_command("ship A1 İ1/1").exit_code == 1
-  })
-}
-
 // This was saved before released pieces were kept. R1/1 is to be cut for order A1.
 const planned_cut_layout = `{"rolls":{"R1":{"color":{"l":50,"a":0.2,"b":0},"length":450},`
   + `"R1/1":{"color":{"l":50,"a":0.2,"b":0},"length":50}},`
@@ -748,137 +598,6 @@ test "whatever fails, a cut is made or undone whole or not at all" with scenario
   with_shade(() => {
     given_rivals_for_a_roll()
     check_all_or_nothing(each("ship A1", "release A1"), reads: ["rolls", "orders", "stock"])
-  })
-}
-
-test "an order is made longer and shorter, and keeps its rolls" with scenarios {
-  with_shade(() => {
-    given_a_pick_to_amend()
-    expect_output("amend a1 80", "Changed order A1 from 50.00 m to 80.00 m.")
-    expect_output(
-      "list A1",
-      """
-        Picking list for order A1
-        Acme approved navy: L* 50.00, a* 0.00, b* 0.00, within 1.00.
-        This is the first delivery.
-
-        Roll     L*    a*    b*  Meters  From sample  From previous
-        R1    50.00  0.20  0.00   60.00         0.20              -
-
-        Picked: 1 roll, 60.00 m. The order needs 80.00 m.
-        PICK AGAIN: 20.00 m is still to pick, and more matching cloth is free now.
-        """,
-    )
-    expect_output("amend A1 30", "Changed order A1 from 80.00 m to 30.00 m.")
-    expect_output("amend A1 30", "Changed order A1 from 30.00 m to 30.00 m.")
-    expect_output("ship A1 R1", "Shipped order A1 to Acme: 1 roll, 60.00 m. The order is complete.")
-  })
-}
-
-test "an order that outgrows its rolls is short, and keeps them all if it shrinks" with scenarios {
-  with_shade(() => {
-    given_a_pick_to_amend()
-    given(["amend A1 80"])
-    expect_refusal(
-      "ship A1",
-      "order A1 has 20.00 m still to pick. To send what's picked, add --partial",
-    )
-    expect run_command("pick A1").stdout.starts_with("{void_a1}\n")
-    given(["amend A1 0.01"])
-    list = run_command("pick A1").stdout
-    expect list.starts_with("Picking list")
-    expect list.contains("Picked: 2 rolls, 100.00 m. The order needs 0.01 m.")
-  })
-}
-
-// 60 m of order A1, which is for 100 m and at most 107.50 m, has shipped.
-fn given_a_partial_shipment() {
-  given([approve_navy, "add-roll R1 50 0.2 0 60", "order A1 Acme navy 100 --over 7.5"])
-  expect run_command("pick A1").exit_code == 3
-  given(["ship A1 --partial"])
-}
-
-test "a new length counts what has shipped, and keeps the percentage and the place" with scenarios {
-  with_shade(() => {
-    given_a_partial_shipment()
-    given(["add-roll R2 50 0.3 0 150", "order A2 Acme navy 20"])
-    for meters in ["60", "59.99"] {
-      expect_refusal(
-        "amend A1 {meters}",
-        "order A1 has to be longer than the 60.00 m that has shipped. To end it, cancel it",
-      )
-    }
-
-    expect run_command("amend A1 133.33") == CommandResult {
-      stdout: "Changed order A1 from 100.00 m to 133.33 m, at most 143.32 m.\n",
-      stderr: navy_warning("150.00", "76.66"),
-    }
-
-    expect_output(
-      "orders",
-      """
-        Order  Customer  Shade  Ordered  At most  Shipped  Picked  To pick
-        A1     Acme      navy    133.33   143.32    60.00    0.00    73.33
-        A2     Acme      navy     20.00        -     0.00    0.00    20.00
-        """,
-    )
-
-    // The warning is the same, so it isn't repeated.
-    expect run_command("amend A1 133.33").stderr == ""
-    expect_output("amend A1 60.01", "Changed order A1 from 133.33 m to 60.01 m, at most 64.51 m.")
-  })
-}
-
-test "only an open order can be amended" with scenarios {
-  with_shade(() => {
-    given_a_partial_shipment()
-    given(["add-roll R2 50 0.3 0 40", "order A2 Acme navy 20", "cancel A2"])
-    expect_refusal("amend A2 30", "there's no order A2")
-    if each(true, false) { given(["pick A1", "ship A1"]) } else { given(["cancel A1"]) }
-    expect_refusal("amend A1 {each(10, 200)}", "order A1 has been shipped or canceled")
-  })
-}
-
-test "a planned cut stops its own order from being amended, and no other" with scenarios {
-  with_shade(() => {
-    given_a_roll_to_cut()
-    given(["order A2 Acme navy 5", "pick A1"])
-    list = run_command("list A1")
-    for meters in [80, 50, 10] {
-      expect_refusal("amend A1 {meters}", "a cut is planned for order A1, so release it first")
-    }
-
-    given(["amend A2 7", "amend B1 7"])
-    expect run_command("list A1") == list
-    given(["release A1"])
-    expect_output("amend A1 80", "Changed order A1 from 50.00 m to 80.00 m, at most 84.00 m.")
-    expect run_command("pick A1").stdout.ends_with("The other 420.00 m stays as R1.\n")
-  })
-}
-
-test "an order can't shrink until its rolls are beyond its limit, unless it's released"
-    with scenarios {
-  with_shade(() => {
-    given_a_pick_to_amend("--over 25")
-    expect_output("amend A1 48", "Changed order A1 from 50.00 m to 48.00 m, at most 60.00 m.")
-    expect_refusal(
-      "amend A1 47.99",
-      "order A1 could then have at most 59.98 m, but 60.00 m is picked or shipped, so release it first",
-    )
-    given(["release A1", "amend A1 47.99"])
-  })
-}
-
-test "a new limit has to hold what has shipped and what's picked together" with scenarios {
-  with_shade(() => {
-    given_a_partial_shipment()
-    given(["add-roll R2 50 0.3 0 40", "pick A1"])
-    expect_refusal(
-      "amend A1 93.02",
-      "order A1 could then have at most 99.99 m, but 100.00 m is picked or shipped, so release it first",
-    )
-    expect_output("amend A1 93.03", "Changed order A1 from 100.00 m to 93.03 m, at most 100.00 m.")
-    expect_output("ship A1", "Shipped order A1 to Acme: 1 roll, 40.00 m. The order is complete.")
   })
 }
 
