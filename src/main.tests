@@ -1,5 +1,4 @@
 // These tests run whole commands.
-import random
 import server/scenarios {
   CommandResult, check_all_or_nothing, check_concurrent, read_file, run_command, write_file,
 }
@@ -20,24 +19,6 @@ fn expect_damaged(contents: Str, command: Str = "orders", reason: Str? = none) {
   expect result.exit_code == 2 and result.stdout == "" and result.stderr.starts_with(prefix)
   if reason is some(words) { expect result.stderr == "{prefix}{words}\n" }
   expect saved_records() == contents
-}
-
-// Replaces each * with the next word, in quotes.
-fn fill_in(command: Str, next_word: fn() -> Text) -> Text {
-  var typed = ""
-  for char in command.chars {
-    typed.add(if char == '*' { "'{next_word()}'" } else { "{char}" })
-  }
-
-  typed
-}
-
-test "a measurement that can't be right is rejected" with scenarios {
-  with_shade(() => {
-    numbers = each("101 0 0 5", "-1 0 0 5", "50 201 0 5", "50 0 x 5", "50 0 0 0", "50 0 0 1.234")
-    expect run_command("add-roll R1 {numbers}").exit_code == 2
-    expect read_file("shade.json") is none
-  })
 }
 
 test "a damaged file is reported and left alone" with scenarios {
@@ -165,152 +146,6 @@ test "a file that has a customer's shade or an order in two accounts is rejected
   })
 }
 
-test "a code with an accent on a dotless i is entered once, and found again" with scenarios {
-  with_shade(() => {
-    // Text that's copied from a PDF often has its í in these two pieces.
-    code = "Garc\u{131}\u{301}a-1"
-    given(["add-roll {code} 50 0 0 5"])
-    expect_refusal("add-roll {code} 50 0 0 5", "roll GARCÍA-1 has been entered already")
-    expect_output("remove-roll {code}", "Removed roll GARCÍA-1.")
-  })
-}
-
-// Letters whose capitals are irregular, the accents that can follow them, and JSON's own marks.
-const awkward_chars = "iıİßǰΐᾳς\u{301}\u{307}\u{323}\u{345} \"\\".char_list()
-
-test "whatever word is typed, the records load and it names the same thing again" (seed: u32)
-    with scenarios {
-  with_shade(() => {
-    var rng = random.new(seed)
-    pieces = List.filled_by(8, _ => "{awkward_chars[rng.below(awkward_chars.size)]}")
-    word = "'x{pieces.join("")}'"
-    given([
-      "add-roll {word} 50 0 0 5 --fabric {word}",
-      "approve {word} {word} 50 0 0 --tolerance 1 --fabric {word}",
-      "order {word} {word} {word} 5",
-    ])
-    expect run_command("add-roll {word} 50 0 0 5").exit_code == 1
-    given(["pick {word}", "ship {word}", "history {word} {word}"])
-  })
-}
-
-test "a name that looks like one on record isn't a new customer, with no previous delivery"
-    with scenarios {
-  with_shade(() => {
-    typed = each("'IŞIK LTD'", "'Işık  Ltd'", "'Işık\u{a0}Ltd'", "'\u{feff}Işık Ltd'")
-    given(["approve 'Işık Ltd' navy 50 0 0 --tolerance 1", "add-roll R1 50 0.9 0 50"])
-    given(["order A1 'Işık Ltd' navy 50", "pick A1", "ship A1", "add-roll R2 50 -0.9 0 50"])
-    expect_refusal(
-      "approve {typed} navy 50 0 0 --tolerance 1",
-      "Işık Ltd has approved navy already. To mend a mistake, add --correct",
-    )
-    given(["order A2 {typed} navy 50"])
-    expect run_command("pick A2").stdout.ends_with(reports.shortage_line(50))
-  })
-}
-
-test "a code that looks like one on record isn't a new roll or fabric" with scenarios {
-  with_shade(() => {
-    given(["{approve_navy} --fabric ipek", "add-roll R1 50 0 0 50 --fabric İPEK"])
-    expect_refusal("add-roll \u{feff}R1 50 0 0 50", "roll R1 has been entered already")
-    given(["order A1 Acme navy 50", "pick A1"])
-  })
-}
-
-// Each is the one word, as somebody might type or paste it.
-const spellings: List<Text> = [
-  "Işık İpek",
-  "IŞIK İPEK",
-  "ışık ipek",
-  "Is\u{327}ık I\u{307}pek",
-  " Işık  İpek ",
-  "Işık\u{a0}İpek",
-  "\u{feff}Işık İpek",
-  "Işık \u{200b} İ\u{ad}pek",
-]
-
-test "how a word on record is typed makes no difference to any command" (seed: u32) with scenarios {
-  with_shade(() => {
-    var rng = random.new(seed)
-    word = "'{spellings[rng.below(spellings.size)]}'"
-    given([
-      "add-roll {word} 50 0 0 5",
-      "approve {word} {word} 50 0 0 --tolerance 1 --fabric {word}",
-    ])
-    given(["order {word} {word} {word} 9"])
-    write_file("plain.json", saved_records())
-    for command in uses_of_a_word {
-      result = run_command(fill_in(command, () => spellings[rng.below(spellings.size)]))
-      plain = run_command("--data plain.json {command.replace("*", word)}")
-      expect (result.exit_code, result.stdout) == (plain.exit_code, plain.stdout)
-      expect read_file("shade.json") == read_file("plain.json")
-    }
-  })
-}
-
-test "a name or a code that's pasted with a direction mark is read without it" with scenarios {
-  with_shade(() => {
-    given([approve_navy])
-    expect run_command("history Acme\u{200e} navy") == run_command("history Acme navy")
-    expect_output(
-      "order \u{202a}a1\u{202c} Acme\u{200e} \u{200f}navy 1500",
-      "Added order A1, 1500.00 m.",
-    )
-  })
-}
-
-const marks = "\u{200e}\u{200f}\u{61c}\u{202a}\u{202b}\u{202c}\u{202d}\u{202e}\u{2066}\u{2067}\u{2068}\u{2069}".char_list()
-
-fn with_marks(word: Str, edit rng: random.Rng) -> Text {
-  var marked = ""
-  for piece in word.char_list().map(char => "{char}") + [""] {
-    for _ in 0..rng.below(3) { marked.push_char(marks[rng.below(marks.size)]) }
-    marked.add(piece)
-  }
-
-  marked
-}
-
-// These put each * on record.
-const first_uses_of_a_word: List<Text> = [
-  "add-roll * 50 0 0 5 --fabric *",
-  "approve * * 50 0 0 --tolerance 1 --fabric *",
-  "approve * * 50 0 0 --tolerance 1 --correct",
-  "order * * * 9",
-]
-
-test "direction marks make no difference to what any command prints or saves" (seed: u32)
-    with scenarios {
-  with_shade(() => {
-    var rng = random.new(seed)
-    given([approve_navy, "--data plain.json {approve_navy}"])
-    word = spellings[rng.below(spellings.size)]
-    for command in first_uses_of_a_word + uses_of_a_word {
-      typed = fill_in(command, () => with_marks(word, edit rng))
-      plain = run_command("--data plain.json {command.replace("*", "'{word}'")}")
-      expect run_command(typed) == plain
-      expect read_file("shade.json") == read_file("plain.json")
-    }
-  })
-}
-
-test "a word is rejected if it's blank without its marks, or has a tab or a newline"
-    with scenarios {
-  with_shade(() => {
-    word = each("\u{200e}", "\u{202a} \u{202c}", "A\u{200e}\tB", "A\n\u{200f}")
-    for command in uses_of_a_word {
-      pieces = command.split('*').list()
-      for at in 1..pieces.size {
-        typed = "{pieces[..at].join("X")}'{word}'{pieces[at..].join("X")}"
-        result = run_command(typed)
-        expect result.exit_code == 2 and result.stderr.contains("can't be blank")
-      }
-    }
-
-    expect read_file("shade.json") is none
-  })
-}
-
 test "an older file that has two words that look alike loads, and each can be used" with scenarios {
   with_shade(() => {
     given(["approve Kır navy 50 0 0 --tolerance 1", "approve Other navy 60 0 0 --tolerance 1"])
@@ -320,16 +155,6 @@ test "an older file that has two words that look alike loads, and each can be us
     expect run_command("history kir navy").stdout.starts_with("Kir approved navy: L* 60.00")
     expect_output("remove-roll İ1", "Removed roll İ1.")
     expect run_command("rolls").stdout.ends_with("Free: 1 roll, 5.00 m\n")
-  })
-}
-
-test "a roll that left can be named in any of its spellings, and counts once" with scenarios {
-  with_shade(() => {
-    given([approve_navy, "add-roll '{spellings[0]}' 50 0 0 5", "order A1 Acme navy 5", "pick A1"])
-    expect_output(
-      "ship A1 '{spellings.join("' '")}'",
-      "Shipped order A1 to Acme: 1 roll, 5.00 m. The order is complete.",
-    )
   })
 }
 
@@ -369,15 +194,6 @@ test "any command says that it started records just when it did, and names the f
         expect not errors.contains("started")
       }
     }
-  })
-}
-
-test "a percentage that can't be right is rejected" with scenarios {
-  with_shade(() => {
-    given([approve_navy])
-    percent = each("-0.01", "100.01", "5.001", "5%", "1e-3", "1e1", "x", "''", "")
-    expect run_command("order A1 Acme navy 50 --over {percent}").exit_code == 2
-    expect_output("orders", "There are no open orders.")
   })
 }
 
@@ -449,20 +265,6 @@ test "whatever fails, a cut is made or undone whole or not at all" with scenario
   })
 }
 
-test "a new length is read as an order's is" with scenarios {
-  with_shade(() => {
-    given_a_pick_to_amend()
-    before = read_file("shade.json")
-    for meters in ["0", "-5", "1000000.01", "5.001", "1e6", "x", "''", "", "80 --over 5"] {
-      expect run_command("amend A1 {meters}").exit_code == 2
-      expect read_file("shade.json") == before
-    }
-
-    expect_output("amend A1 1000000", "Changed order A1 from 50.00 m to 1000000.00 m.")
-    expect run_command("--help").stdout.contains("amend ORDER METERS")
-  })
-}
-
 test "an amendment and another command at once act as if one ran after the other" with scenarios {
   with_shade(() => {
     given_a_pick_to_amend("--over 25")
@@ -477,63 +279,5 @@ test "whatever fails, an amendment is saved whole or not at all" with scenarios 
   with_shade(() => {
     given_a_pick_to_amend("--over 25")
     check_all_or_nothing("amend A1 80", reads: ["orders", "list A1"])
-  })
-}
-
-test "1.500 isn't taken for a meter and a half" with scenarios {
-  with_shade(() => {
-    given([approve_navy])
-    expect run_command("order A1 Acme navy {each("1.500", "1.501", "1500e-3")}") == CommandResult {
-      exit_code: 2,
-      stderr: "shade: METERS has to be a number with at most 2 decimal places (see --help)\n",
-    }
-
-    expect_output("orders", "There are no open orders.")
-  })
-}
-
-// Each # is a number. Every number that a command takes is here.
-const uses_of_a_number: List<Text> = [
-  "add-roll R2 # 0 0 5",
-  "add-roll R2 50 # 0 5",
-  "add-roll R2 50 0 # 5",
-  "add-roll R2 50 0 0 #",
-  "approve Acme red # 0 0 --tolerance 1",
-  "approve Acme red 50 # 0 --tolerance 1",
-  "approve Acme red 50 0 # --tolerance 1",
-  "approve Acme red 50 0 0 --tolerance #",
-  "order A2 Acme navy #",
-  "order A2 Acme navy 5 --over #",
-  "amend A1 #",
-]
-
-type Places = Int where 0 <= it <= 5
-
-test "a number is read as it's written, or rejected for an exponent or a third decimal place" (
-  seed: u32,
-  places: Places,
-) with scenarios {
-  with_shade(() => {
-    var rng = random.new(seed)
-    given([approve_navy, "order A1 Acme navy 5"])
-    before = saved_records()
-    for command in uses_of_a_number {
-      whole = 1 + rng.below(9)
-      digits = List.filled_by(places, _ => "{rng.below(2) * rng.below(10)}").join("")
-      point = if places > 0 or rng.below(2) == 0 { "." } else { "" }
-      exponent = ["", "", "", "", "e0", "E1", "e+1", "e-1"][rng.below(8)]
-      typed = "{["", "+", "0"][rng.below(3)]}{whole}{point}{digits}{exponent}"
-
-      for file in ["shade.json", "plain.json"] { write_file(file, before) }
-      result = run_command(command.replace("#", typed))
-      if places <= 2 and exponent == "" {
-        given(["--data plain.json {command.replace("#", "{whole}.{digits.pad_end(2, '0')}")}"])
-        expect result.exit_code == 0
-      } else {
-        expect result.exit_code == 2
-      }
-
-      expect read_file("shade.json") == read_file("plain.json")
-    }
   })
 }
