@@ -191,7 +191,7 @@ fn hundredths(number: Int) -> Text {
   "{if number < 0 { "-" } else { "" }}{number.abs() / 100}.{(number.abs() % 100).zero_pad(2)}"
 }
 
-// The examples in main.tests check the layout, and how names are spelled.
+// The examples in command_tests/ check the layout, and how names are spelled.
 fn plain_lines(text: Str) -> List<Text> {
   text.lines().map(line => line.lower_ascii().words().list().join(" ")).filter(line => line != "")
 }

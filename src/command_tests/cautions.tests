@@ -1,8 +1,8 @@
 // When a picking list says CAUTION.
 import time
-import server/scenarios { CommandResult, run_command }
+import server/scenarios { CommandResult, run_command, write_file }
 import ../main { with_shade }
-import ./helpers { approve_navy, expect_output, given }
+import ./helpers { approve_navy, busy_mill, expect_output, given }
 
 // Order A1, for 101 m, has had 50 m at a* 1, and then a scrap that's just like the sample.
 fn given_two_partial_shipments(options: Str = "") {
@@ -109,5 +109,27 @@ test "a piece is compared with the earlier parts too, before its CUT line" with 
       CUT: take 50.00 m from roll R3 and label it R3/1. The other 30.00 m stays as R3.
 
       """)
+  })
+}
+
+test "a saved pick's list has its caution, and then its LATER and SHORT lines" with scenarios {
+  with_shade(() => {
+    write_file("shade.json", busy_mill)
+    expect_output(
+      "list A1",
+      """
+        Picking list for order A1
+        Acme approved navy: L* 50.00, a* 0.00, b* 0.00, within 1.00.
+        The previous delivery was on 2027-01-05, for order A1.
+
+        Roll     L*     a*    b*  Meters  From sample  From previous
+        R3    50.00  -0.50  0.00   20.00         0.50           0.90
+
+        Picked: 1 roll, 20.00 m. The order needs 30.00 m.
+        {sent_caution("1.10")}
+        LATER: 90.00 m of roll R5 will be free once order B1 ships.
+        SHORT: 10.00 m of matching cloth is missing.
+        """,
+    )
   })
 }

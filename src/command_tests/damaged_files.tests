@@ -2,7 +2,7 @@
 import server/scenarios { run_command, write_file }
 import ../main { with_shade }
 import ./helpers {
-  approve_navy, first_layout, given, given_a_roll_to_cut, given_rivals, saved_records,
+  approve_navy, busy_mill, first_layout, given, given_a_roll_to_cut, given_rivals, saved_records,
 }
 
 // The command has to reject a file with these contents as damaged, and leave it alone.
@@ -48,6 +48,13 @@ test "a file whose deliveries were edited is rejected" with scenarios {
       (`"R1":{"account":0,"delivery":0},`, ""),  // shipped, and free again
     )
     expect_damaged(first_layout.replace(before, after))
+  })
+}
+
+test "a file whose tolerance no longer covers a shipment is rejected" with scenarios {
+  with_shade(() => {
+    (before, after) = (`"tolerance":1},"orders":{"A1"`, `"tolerance":0.5},"orders":{"A1"`)
+    expect_damaged(busy_mill.replace(before, after))
   })
 }
 

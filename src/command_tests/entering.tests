@@ -1,7 +1,9 @@
 // Entering, listing and removing rolls and orders.
-import server/scenarios { CommandResult, run_command }
+import server/scenarios { CommandResult, run_command, write_file }
 import ../main { with_shade }
-import ./helpers { approve_navy, expect_output, expect_refusal, given, navy_warning, started }
+import ./helpers {
+  approve_navy, busy_mill, expect_output, expect_refusal, given, navy_warning, started,
+}
 
 fn expect_first_output(command: Str, lines: Str) {
   expect run_command(command)
@@ -93,5 +95,43 @@ test "canceling the rest of an order keeps what was shipped" with scenarios {
     expect_output("orders", "There are no open orders.")
     expect run_command("history Acme navy").stdout.contains("order A1: 1 roll, 60.00 m")
     expect run_command("{approve_navy} --correct").exit_code == 1
+  })
+}
+
+test "an order holds its rolls until it's canceled, and then frees them whole" with scenarios {
+  with_shade(() => {
+    write_file("shade.json", busy_mill)
+    expect_refusal(
+      "pick A2",
+      "ship or release order A1 first, since the next delivery has to match it",
+    )
+    expect_refusal("remove-roll r5", "roll R5 belongs to order B1")
+    expect run_command("cancel A1")
+      == CommandResult { stdout: "Canceled order A1.\n", stderr: navy_warning("110.00", "10.00") }
+    expect_output(
+      "history acme NAVY",
+      """
+        Acme approved navy: L* 50.00, a* 0.00, b* 0.00, within 1.00.
+
+        2027-01-04, order A1: 1 roll, 60.00 m
+        Roll     L*    a*    b*  Meters  From sample  From previous
+        R1    50.00  0.60  0.00   60.00         0.60              -
+
+        2027-01-05, order A1: 1 roll, 10.00 m
+        Roll     L*    a*    b*  Meters  From sample  From previous
+        R2    50.00  0.30  0.40   10.00         0.50           0.50
+        """,
+    )
+    expect_output("cancel B1", "Canceled order B1.")
+    expect_output(
+      "rolls",
+      """
+        Roll  Fabric     L*     a*     b*  Meters
+        R3    -       50.00  -0.50   0.00   20.00
+        R4    TWILL   52.10  -3.25  14.00   60.50
+        R5    -       50.00   0.00   0.00  100.00
+        Free: 3 rolls, 180.50 m
+        """,
+    )
   })
 }

@@ -102,3 +102,28 @@ pub const first_layout =
     + `"color":{"l":50.00,"a":0.60,"b":0.00},"length":60.00}},"shipped":"2027-01-07"},`
     + `{"order":"A2","rolls":{"R2":{"fabric":"TWILL",`
     + `"color":{"l":50.00,"a":0.30,"b":0.00},"length":5.50}}}]}]}`
+
+// Acme's order A1 has shipped R1 and then R2, and is picked short with R3. Brook's order B1 is to
+// get R5/2, after R5/1 was released. R4 is free, and is another fabric.
+pub const busy_mill = `{"rolls":{"R1":{"color":{"l":50,"a":0.6,"b":0},"length":60},`
+  + `"R2":{"color":{"l":50,"a":0.3,"b":0.4},"length":10},`
+  + `"R3":{"color":{"l":50,"a":-0.5,"b":0},"length":20},`
+  + `"R4":{"fabric":"TWILL","color":{"l":52.1,"a":-3.25,"b":14},"length":60.5},`
+  + `"R5":{"color":{"l":50,"a":0,"b":0},"length":90},`
+  + `"R5/2":{"color":{"l":50,"a":0,"b":0},"length":10}},`
+  + `"holders":{"R1":{"account":0,"delivery":0},"R2":{"account":0,"delivery":1},`
+  + `"R3":{"account":0,"delivery":2},"R5":{"account":1,"delivery":0},`
+  + `"R5/2":{"account":1,"delivery":0}},`
+  + `"accounts":[{"approval":{"customer":"Acme","shade":"navy",`
+  + `"sample":{"l":50,"a":0,"b":0},"tolerance":1},`
+  + `"orders":{"A1":{"length":100,"is_canceled":false},"A2":{"length":20,"is_canceled":false}},`
+  + `"deliveries":[{"order":"A1","rolls":{"R1":{"color":{"l":50,"a":0.6,"b":0},"length":60}},`
+  + `"shipped":"2027-01-04"},`
+  + `{"order":"A1","rolls":{"R2":{"color":{"l":50,"a":0.3,"b":0.4},"length":10}},`
+  + `"shipped":"2027-01-05"},`
+  + `{"order":"A1","rolls":{"R3":{"color":{"l":50,"a":-0.5,"b":0},"length":20}}}]},`
+  + `{"approval":{"customer":"Brook","shade":"navy","sample":{"l":50,"a":0,"b":0},"tolerance":1},`
+  + `"orders":{"B1":{"length":10,"over":0,"is_canceled":false}},`
+  + `"deliveries":[{"order":"B1","rolls":{"R5/2":{"color":{"l":50,"a":0,"b":0},"length":10}},`
+  + `"cut":{"code":"R5","roll":{"color":{"l":50,"a":0,"b":0},"length":100},`
+  + `"piece_code":"R5/2","piece_length":10}}]}],"released_pieces":["R5/1"]}`
