@@ -4,7 +4,7 @@ import io
 import system
 import time
 import zone
-import ./account { Account, Approval, a_cut_pick_is_covered }
+import ./account { Account, Approval }
 import ./color { Color }
 import ./mill { Mill, keeps_fabrics }
 import ./names { Code, Name }
@@ -189,52 +189,40 @@ fn pick(edit mill: Mill, order: Code) -> Outcome {
   account = mill.account_of(order)
   notice = reports.void_notice(order, earlier, account.picked_codes(), account.planned_cut()?.code)
   prove (notice is not none) == outdates_a_list((old mill).account_of(order), account)
-  var list = reports.picking_list(account, order)
-  if notice is some(line) { list = "{line}\n{list}" }
-  prove list.starts_with(if notice is none { "Picking list" } else { "VOID" })
-
-  proof a_cut_pick_is_covered(account)
-  missing = account.missing(order)
-  if missing == 0 { return Outcome { output: list, said_once: notice } }
-  list.add(reports.later_lines(mill, account))
-  prove list.starts_with(if notice is none { "Picking list" } else { "VOID" })
-  Outcome { output: list + reports.shortage_line(missing), said_once: notice, exit: :short }
+  report = reports.picking_list(mill, account, order, can_pick_more: false)
+  Outcome {
+    output: if notice is some(line) { "{line}\n{report}" } else { report },
+    said_once: notice,
+    exit: if account.missing(order) > 0 { :short } else { :done },
+  }
 }
 
-fn reprint(mill: Mill, order: Code) -> Text {
+fn list(mill: Mill, order: Code) -> Text {
   // Until more matching cloth is free, the list ends with the exact missing length, as pick's did.
-  spec account = mill.account_of(order)
+  spec missing = mill.account_of(order).uncovered(order)
   spec has_more = any code, roll in mill.rolls {
-    not mill.holders.has(code) and account.matches(roll)
+    not mill.holders.has(code) and mill.account_of(order).matches(roll)
   }
 
-  claim if succeeds and account.uncovered(order) > 0 and not has_more {
-    result.ends_with(reports.shortage_line(account.uncovered(order)))
+  claim if succeeds and missing > 0 and not has_more {
+    result.ends_with(reports.shortage_line(missing))
   }
 
   // After that it asks for a new pick, since the cloth may no longer be missing.
-  claim if succeeds and account.uncovered(order) > 0 and has_more {
-    result.ends_with(reports.pick_again_line(account.uncovered(order)))
+  claim if succeeds and missing > 0 and has_more {
+    result.ends_with(reports.pick_again_line(missing))
   }
 
-  claim if succeeds and account.planned_cut() is some(cut) {
+  claim if succeeds and mill.account_of(order).planned_cut() is some(cut) {
     result.ends_with(reports.cut_line(cut))
   }
 
-  claim if succeeds and account.needs_caution() { result.contains("CAUTION") }
+  claim if succeeds and mill.account_of(order).needs_caution() { result.contains("CAUTION") }
 
-  picked = mill.account_with_pick(order)
-  prove identical(picked, account)
-  proof a_cut_pick_is_covered(picked)
-  var list = reports.picking_list(picked, order)
-  missing = picked.missing(order)
-  if missing == 0 { return list }
-  list.add(reports.later_lines(mill, picked))
-  if mill.has_free_match(picked) {
-    list + reports.pick_again_line(missing)
-  } else {
-    list + reports.shortage_line(missing)
-  }
+  account = mill.account_with_pick(order)
+  prove identical(account, mill.account_of(order))
+  can_pick_more = account.missing(order) > 0 and mill.has_free_match(account)
+  reports.picking_list(mill, account, order, can_pick_more)
 }
 
 fn run(file: Path, command: Command) -> Outcome {
@@ -297,7 +285,7 @@ fn run(file: Path, command: Command) -> Outcome {
     })
     :list(typed) => {
       mill = storage.load(file)
-      Outcome { output: reprint(mill, spelling.order(mill, typed)) }
+      Outcome { output: list(mill, spelling.order(mill, typed)) }
     }
     :rolls => Outcome { output: reports.free_rolls(storage.load(file)) }
     :orders => Outcome { output: reports.open_orders(storage.load(file)) }

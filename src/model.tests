@@ -292,6 +292,18 @@ fn Model.approval_line(self, buyer: Buyer) -> Text {
   "{customer} approved {shade}{cloth}: {color}, within {hundredths(tolerance)}.\n"
 }
 
+fn Model.later_lines(self, buyer: Buyer) -> Text {
+  rests = @matching(@rolls_to_cut(), buyer, @last_received(buyer))
+  var lines = ""
+  for at in rests.sorted_by(at => @rolls[at].code) {
+    :to_cut(order) = @rolls[at].place else panic("it's to be cut")
+    lines.add("LATER: {hundredths(@length_left([at]))} m of roll {@rolls[at].code} ")
+    lines.add("will be free once order {order} ships.\n")
+  }
+
+  lines
+}
+
 fn expect_picking_list(mill: Mill, model: Model, code: Int) {
   ModelOrder { buyer, outstanding, .. } =
     model.order(code) else panic("it was just picked or amended")
@@ -333,21 +345,25 @@ fn expect_picking_list(mill: Mill, model: Model, code: Int) {
     )
   }
 
-  printed = reports.picking_list(mill.account_of(code_of(code)), code_of(code))
+  missing = outstanding - model.length_of(rolls)
+  if missing > 0 {
+    list.add("\n{model.later_lines(buyer)}")
+    if model.matching(model.rolls_at(:free), buyer, model.last_received(buyer)).is_empty() {
+      list.add("SHORT: {hundredths(missing)} m of matching cloth is missing.")
+    } else {
+      list.add("PICK AGAIN: {hundredths(missing)} m is still to pick, ")
+      list.add("and more matching cloth is free now.")
+    }
+  }
+
+  account = mill.account_of(code_of(code))
+  printed = reports.picking_list(mill, account, code_of(code), mill.has_free_match(account))
   expect plain_lines(printed) == plain_lines(list)
 }
 
 fn expect_later_lines(mill: Mill, model: Model, buyer: Buyer) {
-  rests = model.matching(model.rolls_to_cut(), buyer, model.last_received(buyer))
-  var lines = ""
-  for at in rests.sorted_by(at => model.rolls[at].code) {
-    :to_cut(order) = model.rolls[at].place else panic("it's to be cut")
-    lines.add("LATER: {hundredths(model.length_left([at]))} m of roll {model.rolls[at].code} ")
-    lines.add("will be free once order {order} ships.\n")
-  }
-
   (customer, shade) = buyer.names()
-  expect reports.later_lines(mill, mill.account_for(customer, shade)) == lines
+  expect reports.later_lines(mill, mill.account_for(customer, shade)) == model.later_lines(buyer)
 }
 
 fn expect_history(mill: Mill, model: Model, buyer: Buyer) {

@@ -1,6 +1,6 @@
 // The text that the commands print.
 import unicode
-import ./account { Account, Approval, Delivery, Order, is_far_from }
+import ./account { Account, Approval, Delivery, Order, a_cut_pick_is_covered, is_far_from }
 import ./color { difference, is_within, largest_difference }
 import ./cutting { Cut }
 import ./mill { Mill }
@@ -134,27 +134,50 @@ fn already_sent_line(pick: Delivery, account: Account) -> Text {
     + "which is beyond the tolerance.\n"
 }
 
-pub fn picking_list(account: Account, order: Code) -> Text {
+fn list_heading(account: Account, order: Code) -> Text {
+  claim result.starts_with("Picking list")
+
+  previous = if account.last_shipment() is some(delivery) and delivery.shipped is some(date) {
+    "The previous delivery was on {date}, for order {delivery.order}."
+  } else {
+    "This is the first delivery."
+  }
+
+  "Picking list for order {order}\n{approval_line(account.approval)}{previous}\n\n"
+}
+
+// The whole list, for both `pick` and `list`. If the order is short, `can_pick_more` says whether a
+// free roll matches it. The caller says so because `pick` knows without looking through the stock.
+pub fn picking_list(mill: Mill, account: Account, order: Code, can_pick_more: Bool) -> Text {
+  proved require if account.pick() is some(pick) { pick.order == order }
   claim result.starts_with("Picking list")
   claim if account.needs_caution() { result.contains("CAUTION") }
   claim if account.planned_cut() is some(cut) { result.ends_with(cut_line(cut)) }
-
-  var text = "Picking list for order {order}\n{approval_line(account.approval)}"
-  previous = account.last_shipment()
-  if previous is some(delivery) and delivery.shipped is some(date) {
-    text.add("The previous delivery was on {date}, for order {delivery.order}.\n\n")
-  } else {
-    text.add("This is the first delivery.\n\n")
+  claim if account.uncovered(order) > 0 and not can_pick_more {
+    result.ends_with(shortage_line(account.uncovered(order)))
   }
 
+  claim if account.uncovered(order) > 0 and can_pick_more {
+    result.ends_with(pick_again_line(account.uncovered(order)))
+  }
+
+  var text = list_heading(account, order)
   wanted = account.outstanding(order)
-  pick = account.pick() else return "{text}No free roll matches. The order needs {wanted} m.\n"
-  text.add(delivery_table(pick, account.approval, previous))
-  text.add("\nPicked: {amount(pick.rolls)}. The order needs {wanted} m.\n")
-  text.add(spread_line(pick, account.approval))
-  text.add(already_sent_line(pick, account))
-  if pick.cut is some(cut) { text.add(cut_line(cut)) }
-  text
+  if account.pick() is some(pick) {
+    text.add(delivery_table(pick, account.approval, account.last_shipment()))
+    text.add("\nPicked: {amount(pick.rolls)}. The order needs {wanted} m.\n")
+    text.add(spread_line(pick, account.approval))
+    text.add(already_sent_line(pick, account))
+    if pick.cut is some(cut) { text.add(cut_line(cut)) }
+  } else {
+    text.add("No free roll matches. The order needs {wanted} m.\n")
+  }
+
+  proof a_cut_pick_is_covered(account)
+  missing = account.missing(order)
+  if missing == 0 { return text }
+  text.add(later_lines(mill, account))
+  text + if can_pick_more { pick_again_line(missing) } else { shortage_line(missing) }
 }
 
 pub fn cut_line(cut: Cut) -> Text {
