@@ -1,4 +1,4 @@
-// The command line of shade.
+// Carries out a command, and tells the user how it went.
 import cli
 import io
 import system
@@ -6,6 +6,7 @@ import time
 import zone
 import ./account { Account, Approval }
 import ./color { Color }
+import ./command_line { ApproveOptions, Command, Options }
 import ./mill { Mill, keeps_fabrics }
 import ./names { Code, Name }
 import ./refusal { Refusal }
@@ -14,94 +15,10 @@ import ./rolls { Roll }
 import ./spelling
 import ./stock
 import ./storage
-import ./typed_input {
-  TypedAxis, TypedCode, TypedLength, TypedLightness, TypedName, TypedOverrun, TypedTolerance,
-}
+import ./typed_input
 
 // Only `storage.change` writes a file, so no command can save out of turn or a part at a time.
 claim never uses files except [files.read, storage.change]
-
-// Picks rolls of cloth for repeat orders, without letting the color drift. Colors are CIELAB L*, a*
-// and b*, and lengths are meters.
-data Options {
-  data: cli.File?,  // where the records are kept (default: shade.json)
-  command: Command,
-}
-
-type Command =
-  // enter a new roll
-  | add_roll(
-    roll: TypedCode,
-    l: TypedLightness,
-    a: TypedAxis,
-    b: TypedAxis,
-    meters: TypedLength,
-    RollOptions,
-  )
-  // take a free roll out of stock
-  | remove_roll(roll: TypedCode)
-  // enter the sample that a customer approved
-  | approve(
-    customer: TypedName,
-    shade: TypedName,
-    l: TypedLightness,
-    a: TypedAxis,
-    b: TypedAxis,
-    ApproveOptions,
-  )
-  // enter an order for an approved shade
-  | order(
-    order: TypedCode,
-    customer: TypedName,
-    shade: TypedName,
-    meters: TypedLength,
-    OrderOptions,
-  )
-  // change an open order's length, counting what has shipped
-  | amend(order: TypedCode, meters: TypedLength)
-  // promise matching rolls to an order, and print its picking list
-  | pick(order: TypedCode)
-  // print an order's picking list again
-  | list(order: TypedCode)
-  // confirm that the picked rolls were sent today, or refuse if other rolls are named
-  | ship(order: TypedCode, rolls: List<TypedCode>, ShipOptions)
-  // free the rolls that were picked for an order
-  | release(order: TypedCode)
-  // cancel what's left of an order
-  | cancel(order: TypedCode)
-  // list the free rolls
-  | rolls
-  // list the open orders
-  | orders
-  // show how much free cloth matches each customer's next delivery
-  | stock
-  // print the shades that a customer has received
-  | history(customer: TypedName, shade: TypedName)
-
-data RollOptions {
-  fabric: TypedCode?,  // the kind of cloth, if the mill weaves several
-}
-
-data ApproveOptions {
-  tolerance: TypedTolerance,  // the largest color difference (ΔE*ab) that the customer accepts
-  fabric: TypedCode?,         // the kind of cloth, as entered with the rolls
-  no_fabric: Bool,            // give the sample no fabric, where a correction would keep it
-  correct: Bool,              // replace a mistyped sample that hasn't been ordered yet
-} where fabric is none or not no_fabric, "--fabric and --no-fabric can't both be given"
-
-data OrderOptions {
-  over: TypedOverrun?,  // cut a roll if the order would run over by more than this
-}
-
-data ShipOptions {
-  partial: Bool,  // ship an order that's short, and keep the rest open
-}
-
-Options is cli.Cli { data as "--data FILE", command as "COMMAND" }
-RollOptions is cli.Cli { fabric as "--fabric NAME" }
-ApproveOptions is cli.Cli { tolerance as "--tolerance DELTA", fabric as "--fabric NAME" }
-OrderOptions is cli.Cli { over as "--over PERCENT" }
-ShipOptions is cli.Cli
 
 table Exit | code: u8 {
   done     | 0
