@@ -394,49 +394,20 @@ fn Mill.add_pick(edit self, at: Size, order: Code) {
 
   claim keeps_other_picks(old self, self, none)
 
-  free = @free_rolls()
   proof with_no_pick_the_cloth_is_free(self, @accounts[at])
-  prove identical(
-    free.entry_list(),
-    @rolls.entry_list().filter(entry => not @holders.has(entry.key)),
-  )
-  holder = Holder { account: at, delivery: @accounts[at].deliveries.size }
-  prove every code, _ in @holders { @rolls.has(code) }
+  proof every_used_code_is_on_record(self)
 
-  // A piece that's planned or has shipped is among the rolls.
-  prove every code: Code {
-    if @has_had_piece(code) { @rolls.has(code) or @released_pieces.has(code) }
-  }
-
+  free = @free_rolls()
   taken = Set.of(@rolls.keys()).union(@released_pieces)
+  holder = Holder { account: at, delivery: @accounts[at].deliveries.size }
   chosen = @accounts[at].add_pick(order, free, taken)
-  prove every code, _ in chosen { not @holders.has(code) }
-  prove if @accounts[at].planned_cut() is some(cut) {
-    not @holders.has(cut.code)
-      and chosen.get(cut.piece_code) == cut.piece()
-      and not chosen.has(cut.code)
-  }
-
   hold(edit @holders, chosen, holder)
   if @accounts[at].planned_cut() is some(cut) {
     cut.split(edit @rolls)
     @holders[cut.code] = holder
   }
 
-  prove every code, roll in chosen { @rolls.get(code) == roll and not (old @holders).has(code) }
-  prove every code, _ in old @holders { @rolls.get(code) == (old @rolls).get(code) }
-  prove every code, earlier in old @holders { @holders.get(code) == earlier }
-  prove every other, account in old @accounts { holds_its_rolls(account, other, @rolls, @holders) }
-  prove holds_its_rolls(@accounts[at], at, @rolls, @holders)
-  prove every other, account in old @accounts { holds_its_rest(account, other, @rolls, @holders) }
-  prove holds_its_rest(@accounts[at], at, @rolls, @holders)
-  prove every code, earlier in old @holders { has_roll(@accounts, earlier, code) }
-  prove every code, _ in chosen { has_roll(@accounts, holder, code) }
-  prove if @accounts[at].planned_cut() is some(cut) { has_roll(@accounts, holder, cut.code) }
-  prove every code, held in @holders {
-    (old @holders).get(code) == held
-      or held == holder and (chosen.has(code) or @accounts[at].planned_cut()?.code == code)
-  }
+  proof holders_agree_after_a_pick(old self, holder, @accounts, @rolls, @holders)
 }
 
 fn hold(edit holders: Map<Code, Holder>, rolls: Rolls, holder: Holder) {
@@ -486,30 +457,18 @@ fn Mill.drop_pick(edit self, at: Size) {
 
   claim keeps_other_picks(old self, self, (old @accounts)[at].pick()?.order)
 
-  spec last = Holder { account: at, delivery: @accounts[at].deliveries.size - 1 }
-  prove if @accounts[at].planned_cut() is some(cut) {
-    @holders.get(cut.code) == last and @holders.get(cut.piece_code) == last
-  }
-
+  dropped = Holder { account: at, delivery: @accounts[at].deliveries.size - 1 }
   if @accounts[at].planned_cut() is some(cut) {
+    // The pick holds both parts, so joining them changes no other delivery's rolls.
+    prove @holders.get(cut.code) == dropped and @holders.get(cut.piece_code) == dropped
     cut.undo(edit @rolls)
     @released_pieces.add(cut.piece_code)
   }
 
   @accounts[at].drop_pick()
-  dropped = Holder { account: at, delivery: @accounts[at].deliveries.size }
   @holders.retain((_, holder) => holder != dropped)
 
-  prove every code, holder in old @holders { holder == dropped or @holders.get(code) == holder }
-  prove every code, holder in @holders { holder != dropped and (old @holders).get(code) == holder }
-  prove holds_its_rolls(@accounts[at], at, @rolls, @holders)
-  prove every other, account in old @accounts {
-    other == at or holds_its_rolls(account, other, @rolls, @holders)
-  }
-
-  prove every other, account in old @accounts {
-    other == at or holds_its_rest(account, other, @rolls, @holders)
-  }
+  proof holders_agree_after_a_drop(old self, dropped, @accounts, @rolls, @holders)
 }
 
 // Frees the rolls that were picked for an order, which stays open.
