@@ -21,6 +21,21 @@ const uses_of_a_number: List<Text> = [
 
 type Places = Int where 0 <= it <= 5
 
+test "a number beyond its bounds is rejected with a message that gives them" with scenarios {
+  with_shade(() => {
+    (command, message) = each(
+      ("add-roll R1 100.01 0 0 5", "L: has to be from 0 to 100"),
+      ("add-roll R1 50 -200.01 0 5", "A: has to be from -200 to 200"),
+      ("add-roll R1 50 0 200.01 5", "B: has to be from -200 to 200"),
+      ("add-roll R1 50 0 0 1000000.01", "METERS: has to be from 0.01 to 1000000 meters"),
+      ("approve Acme navy 50 0 0 --tolerance 100.01", "--tolerance: has to be from 0 to 100"),
+      ("order A1 Acme navy 5 --over 100.01", "--over: has to be from 0 to 100"),
+    )
+    expect run_command(command)
+      == CommandResult { exit_code: 2, stderr: "shade: {message} (see --help)\n" }
+  })
+}
+
 test "a measurement that can't be right is rejected" with scenarios {
   with_shade(() => {
     numbers = each("101 0 0 5", "-1 0 0 5", "50 201 0 5", "50 0 x 5", "50 0 0 0", "50 0 0 1.234")

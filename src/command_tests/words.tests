@@ -1,6 +1,6 @@
 // Which typed names and codes are accepted, and which count as the same.
 import random
-import server/scenarios { read_file, run_command, write_file }
+import server/scenarios { CommandResult, read_file, run_command, write_file }
 import ../main { with_shade }
 import ../reports
 import ./helpers {
@@ -152,6 +152,20 @@ test "direction marks make no difference to what any command prints or saves" (s
       plain = run_command("--data plain.json {command.replace("*", "'{word}'")}")
       expect run_command(typed) == plain
       expect read_file("shade.json") == read_file("plain.json")
+    }
+  })
+}
+
+test "the message for a blank name or code says which it is" with scenarios {
+  with_shade(() => {
+    (command, subject) = each(
+      ("history '' navy", "CUSTOMER:"),
+      ("pick ''", "ORDER"),
+      ("{approve_navy} --fabric ''", "--fabric"),
+    )
+    expect run_command(command) == CommandResult {
+      exit_code: 2,
+      stderr: "shade: {subject} can't be blank or have control characters (see --help)\n",
     }
   })
 }
