@@ -3,7 +3,7 @@ import system
 import time
 import zone
 import ./account { Account, Approval }
-import ./color { Color }
+import ./color { Axis, Color, Lightness }
 import ./command_line { ApproveOptions, Command }
 import ./mill { Mill, keeps_fabrics }
 import ./names { Code, Name }
@@ -13,9 +13,13 @@ import ./rolls { Roll }
 import ./spelling
 import ./stock
 import ./storage
-import ./typed_input
+import ./typed_input { Typed }
 
 fn today() -> time.Date { zone.local(system.time_zone()).to_local(Clock.now()).date }
+
+fn color_of(l: Typed<Lightness>, a: Typed<Axis>, b: Typed<Axis>) -> Color {
+  Color { l: l.value, a: a.value, b: b.value }
+}
 
 // Saves a change, and adds the warnings about stock that it caused or altered.
 fn change<E>(file: Path, apply: readonly fn(edit Mill) -> Outcome fails E) -> Outcome {
@@ -132,8 +136,8 @@ pub fn run(file: Path, command: Command) -> Outcome {
     :add_roll(typed, l, a, b, length, options) => change(file, (edit mill) => {
       code = spelling.roll(mill, typed)
       fabric = spelling.fabric(mill, options.fabric)
-      mill.add_roll(code, Roll { fabric, color: typed_input.color(l, a, b), length: length.value })
-      Outcome { output: "Added roll {code}, {length} m.\n" }
+      mill.add_roll(code, Roll { fabric, color: color_of(l, a, b), length: length.value })
+      Outcome { output: "Added roll {code}, {length.value} m.\n" }
     })
     :remove_roll(typed) => change(file, (edit mill) => {
       code = spelling.roll(mill, typed)
@@ -142,7 +146,7 @@ pub fn run(file: Path, command: Command) -> Outcome {
     })
     :approve(typed_customer, typed_shade, l, a, b, options) => change(file, (edit mill) => {
       (customer, shade) = spelling.account(mill, typed_customer, typed_shade)
-      approve(edit mill, customer, shade, typed_input.color(l, a, b), options)
+      approve(edit mill, customer, shade, color_of(l, a, b), options)
     })
     :order(typed, typed_customer, typed_shade, length, options) => change(file, (edit mill) => {
       order = spelling.order(mill, typed)

@@ -10,6 +10,7 @@ pub Code is Shown {
 }
 
 pub Code is FromText {
+  // Name repeats this, since the message of a `where` can't be a constant.
   misfit = "can't be blank or have control characters"
 
   fn read(text: Str) -> Code? {

@@ -5,13 +5,13 @@
 // that matches exactly comes first.
 import ./mill { Mill }
 import ./names { Code, Name, likeness }
-import ./typed_input { TypedCode, TypedName }
+import ./typed_input { Typed }
 
-pub fn roll(mill: Mill, typed: TypedCode) -> Code { code_among(mill.rolls.keys(), typed.value) }
+pub fn roll(mill: Mill, typed: Typed<Code>) -> Code { code_among(mill.rolls.keys(), typed.value) }
 
 // Finds each as `roll` does, but reads through the records at most once, since a shipment can have
 // thousands of rolls. Codes that look alike count once, even if they aren't on record.
-pub fn rolls(mill: Mill, words: [TypedCode]) -> Set<Code> {
+pub fn rolls(mill: Mill, words: [Typed<Code>]) -> Set<Code> {
   typed = words.map(word => word.value)
   if typed.all(code => mill.rolls.has(code)) { return Set.of(typed) }
   alike = (mill.rolls.keys() + typed).group_by(code => likeness(Text(code)))
@@ -22,11 +22,11 @@ pub fn rolls(mill: Mill, words: [TypedCode]) -> Set<Code> {
   }))
 }
 
-pub fn order(mill: Mill, typed: TypedCode) -> Code {
+pub fn order(mill: Mill, typed: Typed<Code>) -> Code {
   code_among(mill.accounts.flat_map(each => each.orders.keys()), typed.value)
 }
 
-pub fn fabric(mill: Mill, typed: TypedCode?) -> Code? {
+pub fn fabric(mill: Mill, typed: Typed<Code>?) -> Code? {
   code = try typed?.value
   approved = mill.accounts.filter_map(each => each.approval.fabric)
   code_among(approved + mill.rolls.filter_map((_, each) => each.fabric), code)
@@ -39,8 +39,8 @@ fn code_among(known: [Code], typed: Code) -> Code {
 }
 
 // Returns a customer and a shade.
-pub fn account(mill: Mill, typed_customer: TypedName, typed_shade: TypedName) -> (Name, Name) {
-  (customer, shade) = (Name(typed_customer.value), Name(typed_shade.value))
+pub fn account(mill: Mill, typed_customer: Typed<Name>, typed_shade: Typed<Name>) -> (Name, Name) {
+  (customer, shade) = (typed_customer.value, typed_shade.value)
   if mill.accounts.any(each => each.approval.is_for(customer, shade)) { return (customer, shade) }
   wanted = (likeness(customer), likeness(shade))
   found = mill.accounts.first_where(

@@ -1,44 +1,68 @@
 // What may be typed on the command line, where that differs from what the records may hold.
-import ./account { Overrun, Percentage }
-import ./color { Axis, Color, Lightness, Reading, Tolerance }
-import ./names { Code, Name }
-import ./rolls { Length, Meters }
+import cli
+import format { Levels, Reader, Rule }
+import ./names { Code }
 
-// A number with no exponent, and at most two digits after the point. Even zeros count, since 1.500
-// is how much of Europe writes 1,500.
-pub data TypedNumber<D: Decimal> { value: D }
+// An argument that's read as one of the records' types, which has the limits and their messages.
+pub data Typed<T> { value: T }
 
-pub TypedNumber<D: Decimal> is Shown {
-  fn text(self) -> Text { @value.text() }
+pub Typed<T: Typable> is cli.Cli {
+  name_in_shapes = "Typed"  // With a name, cli knows that this is read from a single argument.
+
+  fn get_from<I: Reader of cli.In>(edit input: I, _depth: Levels) -> Typed<T>? {
+    Typed { value: try T.read_typed(edit input) }
+  }
+
+  fn put_to(self, edit _out: format.Unused, _depth: Levels) {}  // A command line is never written.
 }
 
-pub TypedNumber<D: Decimal> is FromText {
-  misfit = "has to be a number with at most 2 decimal places"
+pub trait Typable: Owned builds {
+  // If the argument isn't one of these, it tells `input` why and returns none.
+  read_typed<I: Reader>(edit input: I) -> Self? uses nothing
+}
 
-  fn read(text: Str) -> TypedNumber<D>? {
-    if text.has('e') or text.has('E') { return none }
-    if text.cut('.') is (_, some(places)) and places.size > 2 { return none }
-    TypedNumber { value: try D.read(text) }
+every Decimal is Typable {
+  fn read_typed<I: Reader>(edit input: I) -> Self? {
+    text = try input.text_to_read()
+    number = if is_plain_number(text) { Self.read(text) } else { none }
+    input.read_or_unfit(number, "has to be a number with at most 2 decimal places")
   }
 }
 
-pub type TypedLength = TypedNumber<Meters>
-  where Length.of(it.value) is not none, "has to be from 0.01 to 1000000 meters"
+pub Text is Typable {
+  fn read_typed<I: Reader>(edit input: I) -> Text? {
+    without_direction_marks(try input.text_to_read())
+  }
+}
 
-pub type TypedLightness = TypedNumber<Reading>
-  where Lightness.of(it.value) is not none, "has to be from 0 to 100"
+pub Code is Typable {
+  fn read_typed<I: Reader>(edit input: I) -> Code? {
+    code = Code.read(try Text.read_typed(edit input))
+    input.read_or_unfit(code, Code.misfit)
+  }
+}
 
-pub type TypedAxis = TypedNumber<Reading>
-  where Axis.of(it.value) is not none, "has to be from -200 to 200"
+// A type with a `where`, such as Length or Name, is read as the type beneath it. A value that
+// breaks the `where` gets the message that's written there.
+every wrapper of Typable is Typable {
+  const rules: List<Rule> = Self.facts.rules.map(rule => Rule {
+    message: rule.message else panic("a typed value's `where` needs a message"),
+    is_own: true,
+  })
 
-pub type TypedTolerance = TypedNumber<Reading>
-  where Tolerance.of(it.value) is not none, "has to be from 0 to 100"
+  fn read_typed<I: Reader>(edit input: I) -> Self? {
+    Self { for _<Base> => try Base.read_typed(edit input) } catch unmet {
+      input.breaks(rules[unmet.rule])
+      return none
+    }
+  }
+}
 
-pub type TypedOverrun = TypedNumber<Percentage>
-  where Overrun.of(it.value) is not none, "has to be from 0 to 100"
-
-pub fn color(l: TypedLightness, a: TypedAxis, b: TypedAxis) -> Color {
-  Color { l: l.value, a: a.value, b: b.value }
+// It has no exponent, and at most two digits after the point. Even zeros count, since 1.500 is how
+// much of Europe writes 1,500.
+fn is_plain_number(text: Str) -> Bool {
+  (_, places) = text.cut('.')
+  not text.has('e') and not text.has('E') and (places?.size else 0) <= 2
 }
 
 // Pasted text often has these. They can't be seen, and if printed they could reorder a line.
@@ -53,30 +77,3 @@ fn without_direction_marks(text: Str) -> Text {
 
   kept
 }
-
-pub data TypedCode { value: Code }
-
-pub TypedCode is Shown {
-  fn text(self) -> Text { Text(@value) }
-}
-
-pub TypedCode is FromText {
-  misfit = Code.misfit
-
-  fn read(text: Str) -> TypedCode? {
-    TypedCode { value: try Code.read(without_direction_marks(text)) }
-  }
-}
-
-pub data TypedText { value: Text }
-
-pub TypedText is Shown {
-  fn text(self) -> Text { @value }
-}
-
-pub TypedText is FromText {
-  fn read(text: Str) -> TypedText? { TypedText { value: without_direction_marks(text) } }
-}
-
-pub type TypedName = TypedText
-  where Name.of(it.value) is not none, "can't be blank or have control characters"
