@@ -1,5 +1,8 @@
 // One customer's dealings in one shade: the sample that they approved, what they've ordered, and
 // the rolls that they've been promised and sent.
+//
+// A spec function may look like a copy of the code that it checks. They're kept separate so that
+// one slip can't change both.
 import json { Json }
 import time
 import ./color { Color, Tolerance, is_within }
@@ -159,8 +162,9 @@ pub fn Account.shipped_length(self, order: Code) -> Meters {
   })
 }
 
-// What was ordered, less the rolls that have been sent for it. It's below 0 if they came to more.
-pub spec fn Account.still_to_ship(self, order: Code) -> Meters {
+// What `outstanding` is checked against: what was ordered, less the rolls that have been sent for
+// it. Unlike `outstanding`, it's below 0 if they came to more.
+pub spec fn Account.outstanding_spec(self, order: Code) -> Meters {
   entered = @orders.get(order) else return 0
   if entered.is_canceled { return 0 }
   entered.length
@@ -169,6 +173,15 @@ pub spec fn Account.still_to_ship(self, order: Code) -> Meters {
     } else {
       Meters(0)
     })
+}
+
+// What's still to be shipped. An order is open while this is above 0.
+pub fn Account.outstanding(self, order: Code) -> Meters {
+  require @orders.has(order)
+  claim result == max(@outstanding_spec(order), 0)
+
+  if @orders[order].is_canceled { return 0 }
+  max(@orders[order].length - @shipped_length(order), 0)
 }
 
 // The rolls that are promised to an order, and haven't been sent.
@@ -180,23 +193,15 @@ pub spec fn Account.promised(self, order: Code) -> [MapEntry<Code, Roll>] {
   }
 }
 
-pub spec fn Account.uncovered(self, order: Code) -> Meters {
-  max(@still_to_ship(order) - length_of(@promised(order)), 0)
-}
-
-// What's still to be shipped. An order is open while this is above 0.
-pub fn Account.outstanding(self, order: Code) -> Meters {
-  require @orders.has(order)
-  claim result == max(@still_to_ship(order), 0)
-
-  if @orders[order].is_canceled { return 0 }
-  max(@orders[order].length - @shipped_length(order), 0)
+// What `missing` is checked against.
+pub spec fn Account.missing_spec(self, order: Code) -> Meters {
+  max(@outstanding_spec(order) - length_of(@promised(order)), 0)
 }
 
 // What's still to be shipped, and has no rolls promised for it.
 pub fn Account.missing(self, order: Code) -> Meters {
   require @orders.has(order)
-  claim result == @uncovered(order)
+  claim result == @missing_spec(order)
 
   max(@outstanding(order) - @picked_length(order), 0)
 }
@@ -204,12 +209,13 @@ pub fn Account.missing(self, order: Code) -> Meters {
 // A short pick is never cut.
 pub proof fn a_cut_pick_is_covered(account: Account) {
   claim if account.pick() is some(pick) and pick.cut is not none {
-    account.uncovered(pick.order) == 0
+    account.missing_spec(pick.order) == 0
   }
 }
 
-// What "matching cloth" means, in the brief's words.
-pub spec fn Account.matches(self, roll: Roll) -> Bool {
+// What the brief calls "matching cloth": it matches the sample, and every roll that the customer
+// last received. A pick doesn't count until it ships.
+pub spec fn Account.matches_last_shipment(self, roll: Roll) -> Bool {
   roll.fabric == @approval.fabric
     and is_within(roll.color, @approval.sample, @approval.tolerance)
     and if @last_shipment() is some(previous) {
@@ -217,6 +223,24 @@ pub spec fn Account.matches(self, roll: Roll) -> Bool {
         is_within(roll.color, earlier.color, @approval.tolerance)
       }
     }
+}
+
+// Drift never leaves a customer beyond help: cloth that's dyed exactly to the sample always
+// matches.
+pub proof fn the_sample_always_matches(account: Account, roll: Roll) {
+  claim if roll.fabric == account.approval.fabric and roll.color == account.approval.sample {
+    account.matches_last_shipment(roll)
+  }
+}
+
+// Whether the roll matches the sample, and every roll of `previous` if there is one.
+pub fn Account.matches_delivery(self, previous: read Delivery?, roll: Roll) -> Bool {
+  claim if identical(previous, @last_shipment()) { result == @matches_last_shipment(roll) }
+
+  if roll.fabric != @approval.fabric { return false }
+  if not is_within(roll.color, @approval.sample, @approval.tolerance) { return false }
+  delivery = previous else return true
+  delivery.rolls.all((_, earlier) => is_within(roll.color, earlier.color, @approval.tolerance))
 }
 
 // Whether one of the pick's rolls is beyond the tolerance from one of this delivery's.
@@ -231,28 +255,6 @@ pub spec fn Account.needs_caution(self) -> Bool {
   @pick() is some(pick) and any part in @deliveries {
     part.order == pick.order and is_far_from(pick, part, @approval.tolerance)
   }
-}
-
-// Drift never leaves a customer beyond help: cloth that's dyed exactly to the sample always
-// matches.
-pub proof fn the_sample_always_matches(account: Account, roll: Roll) {
-  claim if roll.fabric == account.approval.fabric and roll.color == account.approval.sample {
-    account.matches(roll)
-  }
-}
-
-// Whether the roll could be in the delivery that follows the latest one, shipped or not.
-fn Account.accepts(self, roll: Roll) -> Bool {
-  claim if @pick() is none { result == @matches(roll) }
-
-  @accepts_after(@deliveries.last(), roll)
-}
-
-pub fn Account.accepts_after(self, previous: read Delivery?, roll: Roll) -> Bool {
-  if roll.fabric != @approval.fabric { return false }
-  if not is_within(roll.color, @approval.sample, @approval.tolerance) { return false }
-  delivery = previous else return true
-  delivery.rolls.all((_, earlier) => is_within(roll.color, earlier.color, @approval.tolerance))
 }
 
 pub fn Delivery.colors(self) -> List<Color> { @rolls.map((_, roll) => roll.color) }
@@ -342,7 +344,7 @@ pub fn Account.amend(edit self, order: Code, length: Length) {
 // pick. If they'd go beyond its limit one is cut, and its piece gets a code that isn't `taken`.
 pub fn Account.add_pick(edit self, order: Code, free: Rolls, taken: Set<Code>) -> Rolls {
   require @orders.has(order), @pick() is none
-  proved require @still_to_ship(order) > 0
+  proved require @outstanding_spec(order) > 0
   proved require every code, _ in free { taken.has(code) }
   claim every code, roll in result { free.get(code) == roll or @planned_cut()?.piece_code == code }
   claim if @planned_cut() is some(cut) {
@@ -365,19 +367,20 @@ pub fn Account.add_pick(edit self, order: Code, free: Rolls, taken: Set<Code>) -
   }
 
   claim @missing(order) == max((old self).outstanding(order) - total_length(result), 0)
-  claim @uncovered(order) == max(
-    (old self).still_to_ship(order)
-      - length_of(free.entry_list().filter(entry => (old self).matches(entry.value))),
+  claim @missing_spec(order) == max(
+    (old self).outstanding_spec(order)
+      - length_of(free.entry_list().filter(entry => (old self).matches_last_shipment(entry.value))),
     0,
   )
   claim if @missing(order) > 0 { @planned_cut() is none }
   claim if @missing(order) > 0 {
-    every code, roll in free { result.has(code) or not @matches(roll) }
+    every code, roll in free { result.has(code) or not @matches_last_shipment(roll) }
   }
 
-  matching = free.filter((_, roll) => @accepts(roll))
+  previous = @last_shipment()
+  matching = free.filter((_, roll) => @matches_delivery(previous, roll))
   prove total_length(matching)
-    == length_of(free.entry_list().filter(entry => @matches(entry.value)))
+    == length_of(free.entry_list().filter(entry => @matches_last_shipment(entry.value)))
   var chosen = picking.choose(matching, @target(), @outstanding(order))
   if chosen.is_empty() { return chosen }
 
@@ -389,8 +392,8 @@ pub fn Account.add_pick(edit self, order: Code, free: Rolls, taken: Set<Code>) -
 
 fn Account.cut_to_limit(self, order: Code, edit chosen: Rolls, taken: Set<Code>) -> Cut? {
   require @orders.has(order), @pick() is none
-  proved require @still_to_ship(order) > 0
-  proved require every code, roll in chosen { taken.has(code) and @accepts(roll) }
+  proved require @outstanding_spec(order) > 0
+  proved require every code, roll in chosen { taken.has(code) and @matches_last_shipment(roll) }
   spec given = given_to(order, @deliveries)
 
   // There's a cut just when the whole rolls would go beyond the limit.
@@ -407,7 +410,7 @@ fn Account.cut_to_limit(self, order: Code, edit chosen: Rolls, taken: Set<Code>)
     identical(chosen, old chosen)
   }
 
-  claim every _, roll in chosen { @accepts(roll) }
+  claim every _, roll in chosen { @matches_last_shipment(roll) }
 
   limit = try @orders[order].limit()
   length = total_length(chosen)
@@ -419,7 +422,7 @@ fn Account.push_pick(edit self, pick: Delivery) {
   spec given = given_to(pick.order, old @deliveries) + length_of(pick.rolls.entry_list()).units
   proved require @orders.has(pick.order) and @pick() is none
   proved require pick.shipped is none and not pick.rolls.is_empty()
-  proved require every _, roll in pick.rolls { @accepts(roll) }
+  proved require every _, roll in pick.rolls { @matches_last_shipment(roll) }
   proved require if @orders[pick.order].limit() is some(limit) { given <= limit.units }
   proved require if pick.cut is some(cut) {
     pick.rolls.get(cut.piece_code) == cut.piece()
@@ -430,8 +433,8 @@ fn Account.push_pick(edit self, pick: Delivery) {
 
   claim identical(@deliveries, old @deliveries + [pick])
   claim identical(@pick(), some(pick)) and @planned_cut() == pick.cut
-  claim @uncovered(pick.order)
-    == max((old self).still_to_ship(pick.order) - length_of(pick.rolls.entry_list()), 0)
+  claim @missing_spec(pick.order)
+    == max((old self).outstanding_spec(pick.order) - length_of(pick.rolls.entry_list()), 0)
 
   @deliveries.push(pick)
 }

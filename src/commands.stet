@@ -99,9 +99,9 @@ fn pick(edit mill: Mill, order: Code) -> Outcome {
 
 fn list(mill: Mill, order: Code) -> Text {
   // Until more matching cloth is free, the list ends with the exact missing length, as pick's did.
-  spec missing = mill.account_of(order).uncovered(order)
+  spec missing = mill.account_of(order).missing_spec(order)
   spec has_more = any code, roll in mill.rolls {
-    not mill.holders.has(code) and mill.account_of(order).matches(roll)
+    not mill.holders.has(code) and mill.account_of(order).matches_last_shipment(roll)
   }
 
   claim if succeeds and missing > 0 and not has_more {

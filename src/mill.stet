@@ -157,9 +157,11 @@ pub fn Mill.new() -> Mill {
 pub fn Mill.free_rolls(self) -> Rolls { @rolls.filter((code, _) => not @holders.has(code)) }
 
 pub fn Mill.has_free_match(self, account: Account) -> Bool {
-  claim result == any code, roll in @rolls { not @holders.has(code) and account.matches(roll) }
+  claim result == any code, roll in @rolls {
+    not @holders.has(code) and account.matches_last_shipment(roll)
+  }
 
-  @free_rolls().any((_, roll) => account.accepts_after(account.last_shipment(), roll))
+  @free_rolls().any((_, roll) => account.matches_delivery(account.last_shipment(), roll))
 }
 
 pub spec fn Mill.plans_to_cut(self, code: Code) -> Bool {
@@ -178,11 +180,11 @@ pub fn Mill.is_rest(self, code: Code) -> Bool {
 pub fn Mill.rests_for(self, account: Account) -> Rolls {
   claim every code, roll in result { @rolls.get(code) == roll }
   claim every code, roll in @rolls {
-    result.has(code) == (@plans_to_cut(code) and account.matches(roll))
+    result.has(code) == (@plans_to_cut(code) and account.matches_last_shipment(roll))
   }
 
   previous = account.last_shipment()
-  @rolls.filter((code, roll) => @is_rest(code) and account.accepts_after(previous, roll))
+  @rolls.filter((code, roll) => @is_rest(code) and account.matches_delivery(previous, roll))
 }
 
 // Returns the order that a roll is held for, or was sent for.
@@ -289,7 +291,7 @@ pub fn Mill.add_order(
 // Changes an open order's length, which counts what has shipped.
 pub fn Mill.amend(edit self, order: Code, length: Length) {
   claim succeeds == any account in old @accounts {
-    account.still_to_ship(order) > 0 and account.allows_length(order, length)
+    account.outstanding_spec(order) > 0 and account.allows_length(order, length)
   }
 
   claim if fails { identical(self, old self) }
@@ -315,7 +317,7 @@ pub fn Mill.account_with_pick(self, order: Code) -> read Account { @accounts[@fi
 // those in its own pick.
 pub spec fn Mill.cloth_for(self, account: Account) -> [MapEntry<Code, Roll>] {
   @rolls.entry_list().filter(
-    entry => account.matches(entry.value)
+    entry => account.matches_last_shipment(entry.value)
       and (not @holders.has(entry.key)
         or account.pick() is some(pick) and pick.rolls.has(entry.key))
   )
@@ -323,7 +325,7 @@ pub spec fn Mill.cloth_for(self, account: Account) -> [MapEntry<Code, Roll>] {
 
 // What's still to ship, less all the matching cloth that the order could have.
 pub spec fn Mill.shortage(self, account: Account, order: Code) -> Meters {
-  max(account.still_to_ship(order) - length_of(@cloth_for(account)), 0)
+  max(account.outstanding_spec(order) - length_of(@cloth_for(account)), 0)
 }
 
 // Promises rolls to an order. One that's covered keeps its rolls, since its picking list may have
@@ -331,17 +333,21 @@ pub spec fn Mill.shortage(self, account: Account, order: Code) -> Meters {
 pub fn Mill.pick(edit self, order: Code) {
   // An order is left short only if no free roll matches.
   claim if succeeds and @account_of(order).missing(order) > 0 {
-    every code, roll in @rolls { @holders.has(code) or not @account_of(order).matches(roll) }
+    every code, roll in @rolls {
+      @holders.has(code) or not @account_of(order).matches_last_shipment(roll)
+    }
   }
 
   // What the promised rolls leave uncovered is exactly the shortage.
   claim if succeeds {
-    @account_of(order).uncovered(order) == (old self).shortage((old self).account_of(order), order)
+    @account_of(order).missing_spec(order)
+      == (old self).shortage((old self).account_of(order), order)
   }
 
   // An open order can always be picked, unless another is picked for the same account.
   claim succeeds == any account in old @accounts {
-    account.still_to_ship(order) > 0 and (account.pick() is none or account.pick()?.order == order)
+    account.outstanding_spec(order) > 0
+      and (account.pick() is none or account.pick()?.order == order)
   }
 
   claim if succeeds and @account_of(order).pick() is some(pick) { pick.order == order }
@@ -379,12 +385,14 @@ pub fn Mill.pick(edit self, order: Code) {
 
 fn Mill.add_pick(edit self, at: Size, order: Code) {
   require at < @accounts.size, @accounts[at].orders.has(order), @accounts[at].pick() is none
-  proved require @accounts[at].still_to_ship(order) > 0
+  proved require @accounts[at].outstanding_spec(order) > 0
   claim if @accounts[at].missing(order) > 0 {
-    every code, roll in @rolls { @holders.has(code) or not @accounts[at].matches(roll) }
+    every code, roll in @rolls {
+      @holders.has(code) or not @accounts[at].matches_last_shipment(roll)
+    }
   }
 
-  claim @accounts[at].uncovered(order) == (old self).shortage((old @accounts)[at], order)
+  claim @accounts[at].missing_spec(order) == (old self).shortage((old @accounts)[at], order)
   claim length_of(@rolls.entry_list()) == length_of((old @rolls).entry_list())
   claim if @accounts[at].planned_cut() is some(cut) {
     (old @rolls).get(cut.code) == cut.roll
@@ -490,10 +498,10 @@ pub fn Mill.ship(
 ) {
   // A picked order can ship if it's covered. One that's short ships only on purpose.
   claim succeeds == any account in old @accounts {
-    account.still_to_ship(order) > 0
+    account.outstanding_spec(order) > 0
       and account.pick() is some(pick)
       and pick.order == order
-      and (may_be_partial or account.uncovered(order) == 0)
+      and (may_be_partial or account.missing_spec(order) == 0)
       and (sent.is_empty() or pick.has_exactly(sent))
   }
 

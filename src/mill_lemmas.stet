@@ -37,14 +37,14 @@ proof fn with_no_pick_the_cloth_is_free(mill: Mill, account: Account) {
     mill.cloth_for(account),
     mill.rolls.entry_list()
       .filter(entry => not mill.holders.has(entry.key))
-      .filter(entry => account.matches(entry.value)),
+      .filter(entry => account.matches_last_shipment(entry.value)),
   )
 
   filter_twice(
     mill.rolls.entry_list(),
     entry => not mill.holders.has(entry.key),
-    entry => account.matches(entry.value),
-    entry => account.matches(entry.value)
+    entry => account.matches_last_shipment(entry.value),
+    entry => account.matches_last_shipment(entry.value)
       and (not mill.holders.has(entry.key)
         or account.pick() is some(pick) and pick.rolls.has(entry.key)),
   )

@@ -153,12 +153,12 @@ pub fn picking_list(mill: Mill, account: Account, order: Code, can_pick_more: Bo
   claim result.starts_with("Picking list")
   claim if account.needs_caution() { result.contains("CAUTION") }
   claim if account.planned_cut() is some(cut) { result.ends_with(cut_line(cut)) }
-  claim if account.uncovered(order) > 0 and not can_pick_more {
-    result.ends_with(shortage_line(account.uncovered(order)))
+  claim if account.missing_spec(order) > 0 and not can_pick_more {
+    result.ends_with(shortage_line(account.missing_spec(order)))
   }
 
-  claim if account.uncovered(order) > 0 and can_pick_more {
-    result.ends_with(pick_again_line(account.uncovered(order)))
+  claim if account.missing_spec(order) > 0 and can_pick_more {
+    result.ends_with(pick_again_line(account.missing_spec(order)))
   }
 
   var text = list_heading(account, order)

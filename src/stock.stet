@@ -38,7 +38,7 @@ fn usual_order(account: Account) -> Meters? {
 // previous delivery, but a short one may be swapped whole by the next pick.
 fn previous_delivery(account: Account) -> read Delivery? {
   claim every roll: Roll {
-    account.accepts_after(result, roll) == is_stock_for(account, roll)
+    account.matches_delivery(result, roll) == is_stock_for(account, roll)
   }
 
   is_covered = account.pick() is some(pick) and account.missing(pick.order) == 0
@@ -69,7 +69,7 @@ fn matching_cloth(account: Account, free: [Roll]) -> Cloth {
   previous = previous_delivery(account)
   var cloth = Cloth { rolls: BitSet.new(), length: 0 }
   for at, roll in free {
-    if not account.accepts_after(previous, roll) { continue }
+    if not account.matches_delivery(previous, roll) { continue }
     cloth.rolls.add(at)
     cloth.length += roll.length
   }
@@ -80,10 +80,10 @@ fn matching_cloth(account: Account, free: [Roll]) -> Cloth {
 // A covered pick is the previous delivery. Until there is one, the cloth that counts is just what
 // `Mill.pick` would accept.
 spec fn is_stock_for(account: Account, roll: Roll) -> Bool {
-  if account.pick() is some(pick) and account.uncovered(pick.order) == 0 {
-    account.accepts_after(pick, roll)
+  if account.pick() is some(pick) and account.missing_spec(pick.order) == 0 {
+    account.matches_delivery(pick, roll)
   } else {
-    account.matches(roll)
+    account.matches_last_shipment(roll)
   }
 }
 
