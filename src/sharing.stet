@@ -1,17 +1,17 @@
 // Works out how much of each account's matching cloth the other accounts' open orders may take.
-// Accounts and free rolls are known here by their positions.
+// Accounts and the rolls in stock are known here by their positions.
 import bitset { BitSet }
 import ./rolls { Meters, Roll }
 
-// The free rolls that match an account, and how much it wants of them.
+// The rolls in stock that match an account, and how much it wants of them.
 pub data Demand { rolls: BitSet, to_pick: Meters }
 
 // `takers` is the accounts that match the roll and have something to pick.
 data WantedRoll { length: Meters, takers: BitSet }
 
 // Returns a length for each demand, in the same order.
-pub fn for_others(demands: [Demand], free: [Roll]) -> List<Meters> {
-  var rolls = free.map(roll => WantedRoll { length: roll.length, takers: BitSet.new() })
+pub fn for_others(demands: [Demand], stock: [Roll]) -> List<Meters> {
+  var rolls = stock.map(roll => WantedRoll { length: roll.length, takers: BitSet.new() })
   for account, demand in demands {
     if demand.to_pick == 0 { continue }
     for at in demand.rolls.iter() { rolls[at].takers.add(account) }

@@ -45,9 +45,9 @@ fn previous_delivery(account: Account) -> read Delivery? {
   if is_covered { account.pick() } else { account.last_shipment() }
 }
 
-// The rest of a planned cut counts as free here, so that nobody dyes cloth that's about to come
-// back.
-fn in_stock(mill: Mill) -> Rolls {
+// The free rolls, and the rests of planned cuts. A rest is held, but counts as stock so that nobody
+// dyes cloth that's about to come back.
+fn rolls_in_stock(mill: Mill) -> Rolls {
   claim every code: Code {
     result.get(code)
       == if not mill.holders.has(code) or mill.plans_to_cut(code) {
@@ -60,15 +60,15 @@ fn in_stock(mill: Mill) -> Rolls {
   mill.rolls.filter((code, _) => not mill.holders.has(code) or mill.is_rest(code))
 }
 
-// Some of the free rolls, by their positions, and their total length.
+// Some of the rolls in stock, by their positions, and their total length.
 data Cloth { rolls: BitSet, length: Meters }
 
-fn matching_cloth(account: Account, free: [Roll]) -> Cloth {
-  claim result.length == free.filter(roll => is_stock_for(account, roll)).sum(roll => roll.length)
+fn matching_cloth(account: Account, stock: [Roll]) -> Cloth {
+  claim result.length == stock.filter(roll => is_stock_for(account, roll)).sum(roll => roll.length)
 
   previous = previous_delivery(account)
   var cloth = Cloth { rolls: BitSet.new(), length: 0 }
-  for at, roll in free {
+  for at, roll in stock {
     if not account.matches_delivery(previous, roll) { continue }
     cloth.rolls.add(at)
     cloth.length += roll.length
@@ -89,19 +89,21 @@ spec fn is_stock_for(account: Account, roll: Roll) -> Bool {
 
 // Returns an outlook for each account, in the same order.
 pub fn outlooks(mill: Mill) -> List<Outlook> {
-  spec free_cloth = in_stock(mill).values()
   claim result.size == mill.accounts.size
   claim every at, account in mill.accounts {
     result[at].matching
-      == free_cloth.filter(roll => is_stock_for(account, roll)).sum(roll => roll.length)
+      == rolls_in_stock(mill)
+        .values()
+        .filter(roll => is_stock_for(account, roll))
+        .sum(roll => roll.length)
   }
 
-  free = in_stock(mill).values()
-  matching = mill.accounts.map(account => matching_cloth(account, free))
+  stock = rolls_in_stock(mill).values()
+  matching = mill.accounts.map(account => matching_cloth(account, stock))
   to_pick = mill.accounts.map(account => account.orders.keys().sum(order => account.missing(order)))
   demands =
     List.filled_by(matching.size, at => Demand { rolls: matching[at].rolls, to_pick: to_pick[at] })
-  for_others = sharing.for_others(demands, free)
+  for_others = sharing.for_others(demands, stock)
   List.filled_by(mill.accounts.size, at => Outlook {
     approval: mill.accounts[at].approval,
     matching: matching[at].length,
