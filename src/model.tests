@@ -1,6 +1,6 @@
 // Runs a mill through generated days, beside a plain model that's written from the rules in
-// NOTES.md. The model can't know which matching rolls are the closest, so it judges each pick and
-// then adopts it.
+// README.md and NOTES.md. The model can't know which matching rolls are the closest, so it judges
+// each pick and then adopts it.
 import json
 import random
 import time
